@@ -1,0 +1,3 @@
+# Cup Molding Machine
+
+A simulated injection molding press, operated over TCP.

@@ -1,0 +1,32 @@
+// Reads a line of the protocol as a command.
+import ./recipe { Change, Setting, Value }
+
+pub type Command = set(List<Change>) | settings | quit
+
+pub type BadCommand = unknown_command | usage(Verb) | unknown_setting | bad_value(Setting)
+
+pub table Verb | usage: Str           | purpose: Str {
+  set          | "set NAME=VALUE ..." | "change settings, all or none"
+  settings     | "settings"           | "list the settings and their ranges"
+  quit         | "quit"               | "close this connection"
+}
+
+pub fn parse(line: Str) -> Command fails BadCommand {
+  words = line.words().list()
+  [first, ..] = words else fail BadCommand.unknown_command
+  verb = Verb.from_name(first) else fail BadCommand.unknown_command
+  arguments = words[1..]
+  match (verb, arguments) {
+    (:set, [_, ..]) => :set(arguments.map(word => parse_change(word)))
+    (:settings, []) => :settings
+    (:quit, []) => :quit
+    else => fail BadCommand.usage(verb)
+  }
+}
+
+fn parse_change(word: Str) -> Change fails BadCommand {
+  (name, some(number)) = word.cut('=') else fail BadCommand.usage(:set)
+  setting = Setting.from_name(name) else fail BadCommand.unknown_setting
+  value = Value.read(number) else fail BadCommand.bad_value(setting)
+  Change.of(setting, value) else fail BadCommand.bad_value(setting)
+}

@@ -1,0 +1,33 @@
+// Words what the press sends. A reply is any number of lines of data, and then one line that begins
+// with `ok` or `error`.
+import ./command { BadCommand }
+import ./press { Press }
+import ./recipe { Setting, Value }
+
+pub const greeting = "ok cup molding press\n"
+
+pub fn error(code: Str, message: Str) -> Text { "error {code}: {message}\n" }
+
+// Ends each line of data, and closes the reply.
+fn listing(lines: [Text]) -> Text { lines.map(line => "{line}\n").join("") + "ok\n" }
+
+fn number(value: Value) -> Text { value.text().without_trailing_zeros() }
+
+fn range(setting: Setting) -> Text { "{number(setting.low)}..{number(setting.high)}" }
+
+pub fn bad_command(problem: BadCommand) -> Text {
+  match problem {
+    :unknown_command => error("unknown_command", "that isn't a command")
+    :usage(verb) => error("usage", verb.usage)
+    :unknown_setting => error("unknown_setting", "`settings` lists the names")
+    :bad_value(setting) =>
+      error("bad_value", "{setting.name} takes {range(setting)} {setting.unit}, in steps of 0.1")
+  }
+}
+
+pub fn settings(press: Press) -> Text {
+  listing(Setting.all.map(setting => {
+    value = press.recipe.value(setting)
+    "setting {setting.name}={number(value)} unit={setting.unit} range={range(setting)}"
+  }))
+}

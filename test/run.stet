@@ -1,0 +1,30 @@
+// Checks the built server over real sockets. PROGRAM is its path, and PORT is a free port.
+import exec
+import net
+import settings
+import unix
+
+fn main() {
+  program = Env.get("PROGRAM") else panic("PROGRAM isn't set")
+  port = settings.port("PORT") else panic("PORT isn't set")
+  command = exec.any_program(program, ["--listen", "127.0.0.1:{port}"])
+  :started(server) = exec.start(command, exec.Start { output: :pipe, error: :inherit })
+    else panic("the server didn't start")
+  if Exec.stream(server, :output)?.next() is none { panic("the server didn't start") }
+
+  client = net.connect("127.0.0.1", port)
+  client.add("set hold_time=3\nsettings\nquit\n".bytes)
+  if not read_to_end(client).contains("hold_time=3 ") { panic("the setting didn't change") }
+
+  // On Windows, :term is a kill.
+  stopped = exec.stop(server, :term, 10s)
+  if stopped is not :exited(0) and Process.system() is not :windows {
+    panic("the server didn't stop cleanly")
+  }
+}
+
+fn read_to_end(client: net.Conn) -> Text {
+  var received = List<u8>()
+  while client.next() is some(bytes) { received.extend(bytes) }
+  received.utf8_lossy()
+}
