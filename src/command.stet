@@ -1,13 +1,15 @@
 // Reads a line of the protocol as a command.
 import ./recipe { Change, Setting, Value }
 
-pub type Command = set(List<Change>) | settings | quit
+pub type Command = set(List<Change>) | settings | heat(is_on: Bool) | status | quit
 
 pub type BadCommand = unknown_command | usage(Verb) | unknown_setting | bad_value(Setting)
 
 pub table Verb | usage: Str           | purpose: Str {
   set          | "set NAME=VALUE ..." | "change settings, all or none"
   settings     | "settings"           | "list the settings and their ranges"
+  heat         | "heat on|off"        | "switch the barrel's heaters"
+  status       | "status"             | "show what the press is doing, and its temperatures"
   quit         | "quit"               | "close this connection"
 }
 
@@ -19,6 +21,9 @@ pub fn parse(line: Str) -> Command fails BadCommand {
   match (verb, arguments) {
     (:set, [_, ..]) => :set(arguments.map(word => parse_change(word)))
     (:settings, []) => :settings
+    (:heat, ["on"]) => :heat(true)
+    (:heat, ["off"]) => :heat(false)
+    (:status, []) => :status
     (:quit, []) => :quit
     else => fail BadCommand.usage(verb)
   }

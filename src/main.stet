@@ -1,4 +1,4 @@
-// press --listen HOST:PORT
+// press --listen HOST:PORT [--speed N]
 //
 // Serves one simulated injection molding press over TCP. README.md describes the protocol.
 
@@ -10,12 +10,13 @@ import ./floor { Floor }
 import ./talk
 
 data Options is cli.Cli {
-  listen: net.Address,  // where technicians connect
+  listen: net.Address,      // where technicians connect
+  speed: floor.Speed = 10,  // how many seconds pass on the press in each real one
 }
 
 // The exit code is 2 for a bad option, and 1 for any other failure.
 fn main() {
-  Options { listen: address } = cli.read<Options>("press")
+  Options { listen: address, speed } = cli.read<Options>("press")
   with Floor = floor.new() {
     has_listened = listener.serve(
       address.host,
@@ -24,6 +25,7 @@ fn main() {
       port => Console.line("listening on {address.line_with_port(port)}"),
       connection => talk.handle_connection(edit connection),
       talk.send_goodbye,
+      background: () => floor.keep_time(speed),
     )
     if not has_listened { tasks.quit(1) }
   }

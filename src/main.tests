@@ -1,5 +1,5 @@
 // These tests run the real main on a simulated network and clock.
-import server/scenarios { checkpoint, send_sigterm, write_bytes }
+import server/scenarios { checkpoint, send_sigterm, wait, write_bytes }
 import ./reply
 
 fn with_server(scenario: fn()) {
@@ -43,6 +43,17 @@ test "a line that is too long is refused" with scenarios {
   with_server(() => {
     expect send("ann", "set hold_time=3".pad_end(1024)) == "ok\n"
     expect send("ann", "set hold_time=3".pad_end(1025)).starts_with("error too_long:")
+  })
+}
+
+test "the barrel heats and soaks as time passes" with scenarios {
+  with_server(() => {
+    expect send("ann", "status")
+      .contains("heat=off rear=20.0 middle=20.0 front=20.0 soak_left=300.0")
+    expect send("ann", "heat on") == "ok\n"
+    wait(70s)
+    expect send("ann", "status")
+      .contains("heat=on rear=210.0 middle=225.0 front=235.0 soak_left=0.0")
   })
 }
 

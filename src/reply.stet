@@ -1,5 +1,6 @@
 // Words what the press sends. A reply is any number of lines of data, and then one line that begins
 // with `ok` or `error`.
+import ./barrel { Zone, soak_time }
 import ./command { BadCommand }
 import ./press { Press }
 import ./recipe { Setting, Value }
@@ -12,6 +13,8 @@ pub fn error(code: Str, message: Str) -> Text { "error {code}: {message}\n" }
 fn listing(lines: [Text]) -> Text { lines.map(line => "{line}\n").join("") + "ok\n" }
 
 fn number(value: Value) -> Text { value.text().without_trailing_zeros() }
+
+fn seconds(time: Duration) -> Text { time.float_seconds().to_fixed(1) }
 
 fn range(setting: Setting) -> Text { "{number(setting.low)}..{number(setting.high)}" }
 
@@ -30,4 +33,14 @@ pub fn settings(press: Press) -> Text {
     value = press.recipe.value(setting)
     "setting {setting.name}={number(value)} unit={setting.unit} range={range(setting)}"
   }))
+}
+
+pub fn status(press: Press) -> Text {
+  barrel = press.barrel
+  heat = if barrel.is_heating { "on" } else { "off" }
+  zones = Zone.all.map(zone => "{zone.name}={barrel.celsius(zone).to_fixed(1)}").join(" ")
+  listing([
+    "press clock={seconds(press.clock)}",
+    "barrel heat={heat} {zones} soak_left={seconds(soak_time - barrel.soaked_for)}",
+  ])
 }

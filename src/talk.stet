@@ -47,6 +47,11 @@ fn carry_out(request: Command) -> Text {
       "ok\n"
     }
     :settings => shared_state.read(Floor, press => reply.settings(press))
+    :heat(is_on) => {
+      shared_state.change(Floor, (press, _) => press.switch_heaters(is_on))
+      "ok\n"
+    }
+    :status => shared_state.read(Floor, press => reply.status(press))
     :quit => "ok bye\n"
   }
 }

@@ -1,0 +1,20 @@
+import ./barrel { Barrel }
+import ./command
+import ./recipe { Change, Recipe }
+
+// Reads changes that are written as a technician would, as in "hold_time=3 cool_time=8".
+pub fn changes(written: Str) -> List<Change> {
+  if written.is_empty() { return [] }
+  parsed = command.parse("set {written}") catch _ { panic("the test has a bad setting") }
+  :set(list) = parsed else panic("that line is a set")
+  list
+}
+
+pub fn recipe_with(written: Str) -> Recipe { Recipe.standard().changed(changes(written)) }
+
+pub fn soaked_barrel(recipe: Recipe) -> Barrel {
+  var barrel = Barrel(recipe)
+  barrel.switch_heaters(true)
+  while not barrel.is_soaked() { barrel.advance() }
+  barrel
+}
