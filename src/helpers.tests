@@ -1,6 +1,6 @@
 import ./barrel { Barrel }
 import ./command
-import ./recipe { Change, Recipe }
+import ./recipe { Change, Recipe, Setting, Value }
 
 // Reads changes that are written as a technician would, as in "hold_time=3 cool_time=8".
 pub fn changes(written: Str) -> List<Change> {
@@ -18,3 +18,17 @@ pub fn soaked_barrel(recipe: Recipe) -> Barrel {
   while not barrel.is_soaked() { barrel.advance() }
   barrel
 }
+
+pub type Percent = Int where 0 <= it <= 100
+
+// Some settings, each turned part of the way across its range. Tests generate these.
+pub data Dials { turns: List<(Setting, Percent)> }
+
+pub fn Dials.changes(self) -> List<Change> {
+  @turns.map(((setting, percent)) => {
+    value = setting.low + Value.units((setting.high - setting.low).units * percent / 100)
+    Change.of(setting, value) else panic("the value is within the range")
+  })
+}
+
+pub fn Dials.recipe(self) -> Recipe { Recipe.standard().changed(@changes()) }

@@ -45,6 +45,12 @@ pub fn Recipe.standard() -> Recipe {
 
 pub fn Recipe.value(self, setting: Setting) -> Value { @values[Int(setting)] }
 
+pub fn Recipe.number(self, setting: Setting) -> F64 { F64(@value(setting)) }
+
+pub fn Recipe.hold_time(self) -> Duration { @value(:hold_time).units * 100ms }
+
+pub fn Recipe.cool_time(self) -> Duration { @value(:cool_time).units * 100ms }
+
 // Returns this recipe with all of the changes made. The last change to a setting wins.
 pub fn Recipe.changed(self, changes: [Change]) -> Recipe {
   claim every setting: Setting {

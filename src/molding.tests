@@ -1,0 +1,47 @@
+import ./helpers { Dials, recipe_with }
+
+fn molded(written: Str) -> Molding { Molding(recipe_with(written), Mold(38.0), 230.0) }
+
+test "all of the charge ends up in the cups or in the cushion" (dials: Dials) {
+  recipe = dials.recipe()
+  molding = Molding(recipe, Mold(recipe.number(:coolant_temp)), recipe.number(:front_temp))
+  stroke = molding.weight() / 0.74 / 1.59
+  expect (stroke + molding.cushion() - recipe.number(:shot_size)).abs() < 1e-6
+  expect molding.cushion() >= 0.0
+}
+
+test "the nozzle's pressure stays within its limits" (dials: Dials) {
+  recipe = dials.recipe()
+  molding = Molding(recipe, Mold(recipe.number(:coolant_temp)), recipe.number(:front_temp))
+  expect molding.peak_pressure
+    <= max(recipe.number(:inject_pressure), recipe.number(:hold_pressure))
+  expect molding.curve.all(sample => 0.0 <= sample.nozzle <= molding.peak_pressure)
+}
+
+test "the pressure climbs while the mold fills, and then settles at the hold pressure" {
+  molding = molded("")
+  filling = molding.curve.filter(sample => sample.time <= molding.fill_time)
+  for at in 1..filling.size { expect filling[at - 1].nozzle < filling[at].nozzle }
+  expect molding.curve[molding.curve.size - 1].nozzle.round() == 400.0
+}
+
+test "a starved shot leaves the cavity with the longest runner emptiest" {
+  molding = molded("transfer=30 hold_time=0")
+  expect molding.parts.all(part => part.filled < 1.0)
+  expect molding.parts.min_by(part => part.filled)?.cavity == :six
+}
+
+test "holding adds weight only until the gates freeze" {
+  expect molded("hold_time=1").weight() < molded("hold_time=2").weight()
+  expect molded("hold_time=5").weight() == molded("hold_time=10").weight()
+}
+
+test "a screw with no cushion can't hold the pressure" {
+  molding = molded("shot_size=56 transfer=3 hold_time=10")
+  expect molding.cushion() == 0.0
+  expect molding.curve.all(sample => sample.time < 2s or sample.nozzle == 0.0)
+}
+
+test "a fill that stalls ends after five seconds" {
+  expect molded("inject_pressure=200 transfer=0").fill_time == 5s
+}
