@@ -1,0 +1,67 @@
+// The screw, which melts pellets as it turns, and the melt that waits in the barrel for its shot.
+import ./barrel { Barrel, Zone, degree, tick }
+import ./lag { approach }
+import ./recipe { Recipe }
+
+const melting_point = 165 * degree
+const barrel_capacity = 250.0      // all the melt along the screw, in mm of stroke
+const melt_time_constant = 40.0    // how slowly the melt follows the barrel's heat, in seconds
+const stroke_per_revolution = 9.0  // mm, with no back pressure
+const stalling_pressure = 400.0    // the back pressure at which the screw would deliver nothing
+
+// `degraded` is the share of the melt that heat has spoiled. `unmelted` is the percentage of the
+// latest charge that is still solid.
+pub data Melt { temperature: F64, degraded: F64 = 0.0, unmelted: F64 = 0.0 }
+
+pub type Screw {
+  pub readonly position: F64 = 0.0,  // how many mm of melt are in front of it
+  pub readonly revolutions: F64 = 0.0,
+  pub readonly melt: Melt,
+}
+  claim every method except [turn] { identical(@revolutions, old @revolutions) }
+
+pub fn Screw.new(temperature: F64) -> Screw { Screw { melt: Melt { temperature } } }
+
+pub fn Screw.is_charged(self, recipe: Recipe) -> Bool { @position >= recipe.number(:shot_size) }
+
+// Leaves the melt in the barrel's heat for one tick. It spoils twice as fast for each 10 degrees.
+pub fn Screw.dwell(edit self, barrel: Barrel) {
+  @melt.temperature = approach(@melt.temperature, wall_heat(barrel), melt_time_constant, tick)
+  life = 20_000.0 / F64(2.0).pow((@melt.temperature - 230.0) / 10.0)
+  @melt.degraded = approach(@melt.degraded, 1.0, life, tick)
+}
+
+// Turns for one tick, which gathers fresh melt in front of the screw, up to the shot size.
+pub fn Screw.turn(edit self, recipe: Recipe, barrel: Barrel) {
+  proved require barrel.soaked_for >= 5m
+
+  // What the soak is for: solid plastic anywhere in the barrel would snap the screw.
+  proved require every zone: Zone { barrel.temperature(zone) > melting_point }
+
+  (rpm, back_pressure) = (recipe.number(:screw_speed), recipe.number(:back_pressure))
+  revolutions = rpm / 60.0 * tick.float_seconds()
+  gathered = revolutions * stroke_per_revolution * (1.0 - back_pressure / stalling_pressure)
+  @revolutions += revolutions
+  @position = min(@position + gathered, recipe.number(:shot_size))
+
+  // Cold pellets draw heat from the melt, and shearing them puts heat back.
+  fresh_temperature = wall_heat(barrel) - 25.0 + 0.1 * rpm + 0.15 * back_pressure
+  fresh_share = gathered / barrel_capacity
+  @melt.temperature += (fresh_temperature - @melt.temperature) * fresh_share
+  @melt.degraded *= 1.0 - fresh_share
+  @melt.unmelted = unmelted(rpm, back_pressure, barrel)
+}
+
+// Leaves the screw where an injection ended.
+pub fn Screw.discharge(edit self, cushion: F64) { @position = cushion }
+
+// The temperature that the melt would settle at. The last zone that it passes counts most.
+fn wall_heat(barrel: Barrel) -> F64 {
+  0.15 * barrel.celsius(:rear) + 0.3 * barrel.celsius(:middle) + 0.55 * barrel.celsius(:front)
+}
+
+// Pellets survive if they're hurried through cool zones with little pressure to knead them.
+fn unmelted(rpm: F64, back_pressure: F64, barrel: Barrel) -> F64 {
+  melting_heat = (barrel.celsius(:rear) + barrel.celsius(:middle)) / 2.0
+  rpm / (1.9 * back_pressure + 120.0) * ((217.5 - melting_heat) / 50.0).exp()
+}
