@@ -24,10 +24,10 @@ pub fn Screw.new(temperature: F64) -> Screw { Screw { melt: Melt { temperature }
 
 pub fn Screw.is_charged(self, recipe: Recipe) -> Bool { @position >= recipe.number(:shot_size) }
 
-// Leaves the melt in the barrel's heat for one tick. It spoils twice as fast for each 10 degrees.
+// Leaves the melt in the barrel's heat for one tick. It spoils twice as fast for each 4 degrees.
 pub fn Screw.dwell(edit self, barrel: Barrel) {
   @melt.temperature = approach(@melt.temperature, wall_heat(barrel), melt_time_constant, tick)
-  life = 20_000.0 / F64(2.0).pow((@melt.temperature - 230.0) / 10.0)
+  life = 200_000.0 / F64(2.0).pow((@melt.temperature - 230.0) / 4.0)
   @melt.degraded = approach(@melt.degraded, 1.0, life, tick)
 }
 

@@ -1,0 +1,28 @@
+// One shot: how it was molded, and the cups that came of it.
+import ./inspection { Cup }
+import ./mold { Cavity, Mold, cavity_count, per_cavity }
+import ./molding { Molding }
+import ./recipe { Recipe }
+import ./screw { Melt }
+
+pub type Shot {
+  pub readonly recipe: Recipe,
+  pub readonly melt: Melt,
+  pub readonly molding: Molding,
+  pub readonly cups: [Cup; cavity_count],
+}
+
+pub fn Shot.new(recipe: Recipe, mold: Mold, melt: Melt) -> Shot {
+  claim result.recipe == recipe
+
+  molding = Molding(recipe, mold, melt.temperature)
+  cups = per_cavity(cavity => inspection.inspect(molding.parts[Int(cavity)], melt, recipe))
+  Shot { recipe, melt, molding, cups }
+}
+
+// Gives the mold the heat that the cups lost in it.
+pub fn Shot.warm(self, edit mold: Mold) {
+  for part in @molding.parts {
+    mold.absorb(part.cavity, part.weight(), @melt.temperature - part.temperature)
+  }
+}
