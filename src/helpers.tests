@@ -1,5 +1,6 @@
 import ./barrel { Barrel }
 import ./command
+import ./press { Order, Press }
 import ./recipe { Change, Recipe, Setting, Value }
 
 // Reads changes that are written as a technician would, as in "hold_time=3 cool_time=8".
@@ -17,6 +18,20 @@ pub fn soaked_barrel(recipe: Recipe) -> Barrel {
   barrel.switch_heaters(true)
   while not barrel.is_soaked() { barrel.advance() }
   barrel
+}
+
+pub fn soaked_press(written: Str) -> Press {
+  var press = Press()
+  press.set(changes(written))
+  press.switch_heaters(true)
+  while not press.barrel.is_soaked() { press.advance() }
+  press
+}
+
+// Orders more cycles, and lets time pass until the press is idle.
+pub fn run_out(edit press: Press, cycles: Order) {
+  press.run(cycles)
+  while press.is_running() { press.advance() }
 }
 
 pub type Percent = Int where 0 <= it <= 100

@@ -1,27 +1,166 @@
 // The press and its rules. Nothing here waits or uses a port.
-import ./barrel { Barrel, tick }
+import ./barrel { Barrel, Zone, degree, room_temperature, tick }
+import ./mold { Mold }
 import ./recipe { Change, Recipe }
+import ./screw { Screw }
+import ./shot { Shot }
+import ./tally { Tally, adds_one_shot }
+
+pub const shots_kept = 100
+
+const ejection_time = 1.5s
+
+pub type Phase = idle | soaking | starting | charging | filling | packing | cooling | ejecting
+pub type Refusal = heaters_off | running
+pub type Order = Int where 1 <= it <= 1_000_000
+
+// A cycle that has ended.
+pub data Report { number: Int, cycle_time: Duration, shot: Frozen<Shot> }
+
+// A shot is worked out whole once the screw is charged, and the cycle then lasts as long as it
+// says.
+type Stage = between_cycles | charging | molding(shot: Frozen<Shot>, since: Duration)
 
 pub type Press {
   pub readonly clock: Duration = 0s,
-  pub readonly recipe: Recipe,
+  pub readonly recipe: Recipe,       // the settings in force
+  pub readonly next_recipe: Recipe,  // those, with every change that has been asked for
   pub readonly barrel: Barrel,
+  pub readonly screw: Screw,
+  pub readonly mold: Mold,
+  pub readonly queued: Int = 0,  // cycles that have been ordered and not yet started
+  pub readonly cycles_started: Int = 0,
+  pub readonly tally: Tally = Tally(),
+  pub readonly reports: List<Report> = [],  // the latest `shots_kept`, oldest first
+  stage: Stage = :between_cycles,
+  cycle_start: Duration = 0s,
 }
+  // A cycle keeps the settings that it started with, and the next starts with every change.
+  claim every method {
+    if old @stage is not :between_cycles and @stage is not :between_cycles {
+      @recipe == old @recipe and @cycles_started == old @cycles_started
+    }
+  }
+  claim every method except [set] { @next_recipe == old @next_recipe }
+  claim if @stage is :between_cycles { @recipe == @next_recipe }
+  claim if @stage is :molding(shot, _) { shot.recipe == @recipe }
+  claim every zone: Zone {
+    @barrel.target(zone) * 10 == @recipe.value(zone.setting).units * degree
+  }
+
+  // The barrel is soaked throughout every cycle.
+  claim if @stage is not :between_cycles { @barrel.is_soaked() }
+
+  // Each cycle is counted once, when it ends, with the cups that were in the mold.
+  claim @cycles_started == @tally.shots + if @stage is :between_cycles { 0 } else { 1 }
+  claim every method {
+    if old @stage is :molding(shot, _) and @stage is :between_cycles {
+      adds_one_shot(old @tally, @tally, shot.cups)
+    } else {
+      @tally == old @tally
+    }
+  }
 
 pub fn Press.new() -> Press {
   recipe = Recipe.standard()
-  Press { recipe, barrel: Barrel(recipe) }
+  room = F64(room_temperature / degree)
+  Press {
+    recipe,
+    next_recipe: recipe,
+    barrel: Barrel(recipe),
+    screw: Screw(room),
+    mold: Mold(room),
+  }
 }
 
+pub fn Press.is_in_cycle(self) -> Bool { @stage is not :between_cycles }
+
+pub fn Press.is_running(self) -> Bool { @is_in_cycle() or @queued > 0 }
+
+pub fn Press.phase(self) -> Phase {
+  match @stage {
+    :between_cycles if @queued == 0 => :idle
+    :between_cycles => if @barrel.is_soaked() { :starting } else { :soaking }
+    :charging => :charging
+    :molding(shot, since) => {
+      elapsed = @clock - since
+      if elapsed < shot.molding.fill_time { return :filling }
+      if elapsed < shot.molding.fill_time + shot.recipe.hold_time() { return :packing }
+      if elapsed < shot.time_in_mold() { :cooling } else { :ejecting }
+    }
+  }
+}
+
+// Makes all of the changes now, or holds them until the cycle under way has ended.
 pub fn Press.set(edit self, changes: [Change]) {
-  @recipe = @recipe.changed(changes)
-  @barrel.aim(@recipe)
+  claim @next_recipe == (old @next_recipe).changed(changes)
+
+  @next_recipe = @next_recipe.changed(changes)
+  if @stage is :between_cycles {
+    @recipe = @next_recipe
+    @barrel.aim(@recipe)
+  }
 }
 
-pub fn Press.switch_heaters(edit self, is_on: Bool) { @barrel.switch_heaters(is_on) }
+pub fn Press.switch_heaters(edit self, is_on: Bool) fails Refusal {
+  if not is_on and @is_running() { fail Refusal.running }
+  @barrel.switch_heaters(is_on)
+}
+
+// Adds cycles to the queue. They start once the barrel has soaked.
+pub fn Press.run(edit self, cycles: Order) fails Refusal {
+  if not @barrel.is_heating { fail Refusal.heaters_off }
+  @queued += cycles
+}
+
+// Empties the queue. A cycle under way goes on to its end, so that its cups are counted.
+pub fn Press.stop(edit self) { @queued = 0 }
 
 // Lets one tick pass.
 pub fn Press.advance(edit self) {
+  @pass_heat()
   @clock += tick
+  match @stage {
+    :between_cycles => if @queued > 0 and @barrel.is_soaked() { @start_cycle() }
+    :charging => @charge()
+    :molding(shot, since) => if @clock - since >= shot.time_in_mold() + ejection_time { @eject() }
+  }
+}
+
+fn Press.pass_heat(edit self) {
   @barrel.advance()
+  @screw.dwell(@barrel)
+  @mold.circulate(@recipe.number(:coolant_temp), tick)
+}
+
+fn Press.start_cycle(edit self) {
+  require @stage is :between_cycles, @barrel.is_soaked()
+
+  @queued -= 1
+  @cycles_started += 1
+  @cycle_start = @clock
+  @stage = :charging
+}
+
+fn Press.charge(edit self) {
+  require @stage is :charging
+
+  @screw.turn(@recipe, @barrel)
+  if not @screw.is_charged(@recipe) { return }
+
+  shot = Shot(@recipe, @mold, @screw.melt)
+  @screw.discharge(shot.molding.cushion())
+  @stage = :molding(Frozen.of(shot), @clock)
+}
+
+fn Press.eject(edit self) {
+  :molding(shot, _) = @stage else panic("there is a shot in the mold")
+  shot.warm(edit @mold)
+  @tally.record(shot.cups)
+  if @reports.size >= shots_kept { @reports.remove(0) }
+  @reports.push(Report { number: @tally.shots, cycle_time: @clock - @cycle_start, shot })
+
+  @stage = :between_cycles
+  @recipe = @next_recipe
+  @barrel.aim(@recipe)
 }

@@ -2,7 +2,7 @@
 // with `ok` or `error`.
 import ./barrel { Zone, soak_time }
 import ./command { BadCommand }
-import ./press { Press }
+import ./press { Press, Refusal }
 import ./recipe { Setting, Value }
 
 pub const greeting = "ok cup molding press\n"
@@ -26,6 +26,13 @@ pub fn bad_command(problem: BadCommand) -> Text {
     :bad_value(setting) =>
       error("bad_value", "{setting.name} takes {range(setting)} {setting.unit}, in steps of 0.1")
   }
+}
+
+pub fn refusal(reason: Refusal) -> Text {
+  error(reason.name, match reason {
+    :heaters_off => "the screw won't turn in a cold barrel, so send `heat on` first"
+    :running => "send `stop`, and `wait` for the cycle to end"
+  })
 }
 
 pub fn settings(press: Press) -> Text {

@@ -20,6 +20,10 @@ pub fn Shot.new(recipe: Recipe, mold: Mold, melt: Melt) -> Shot {
   Shot { recipe, melt, molding, cups }
 }
 
+pub fn Shot.time_in_mold(self) -> Duration {
+  @molding.fill_time + @recipe.hold_time() + @recipe.cool_time()
+}
+
 // Gives the mold the heat that the cups lost in it.
 pub fn Shot.warm(self, edit mold: Mold) {
   for part in @molding.parts {

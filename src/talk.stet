@@ -35,7 +35,7 @@ pub fn handle_connection(edit connection: listener.Connection) {
     }
 
     has_sent_command = true
-    connection.send(carry_out(request))
+    connection.send(carry_out(request) catch refusal { reply.refusal(refusal) })
     if request is :quit { return }
   }
 }
