@@ -1,7 +1,17 @@
 // Reads a line of the protocol as a command.
+import ./press { Order }
 import ./recipe { Change, Setting, Value }
 
-pub type Command = set(List<Change>) | settings | heat(is_on: Bool) | status | quit
+pub type Command =
+  | set(List<Change>)
+  | settings
+  | heat(is_on: Bool)
+  | status
+  | run(Order)
+  | stop
+  | wait
+  | counts
+  | quit
 
 pub type BadCommand = unknown_command | usage(Verb) | unknown_setting | bad_value(Setting)
 
@@ -10,6 +20,10 @@ pub table Verb | usage: Str           | purpose: Str {
   settings     | "settings"           | "list the settings and their ranges"
   heat         | "heat on|off"        | "switch the barrel's heaters"
   status       | "status"             | "show what the press is doing, and its temperatures"
+  run          | "run [1..1000000]"   | "order that many more cycles, or one"
+  stop         | "stop"               | "finish the cycle under way, and cancel the rest"
+  wait         | "wait"               | "show each shot as it comes out, until the press is idle"
+  counts       | "counts"             | "count each cavity's cups by verdict"
   quit         | "quit"               | "close this connection"
 }
 
@@ -24,10 +38,17 @@ pub fn parse(line: Str) -> Command fails BadCommand {
     (:heat, ["on"]) => :heat(true)
     (:heat, ["off"]) => :heat(false)
     (:status, []) => :status
+    (:run, []) => :run(1)
+    (:run, [cycles]) => :run(parse_order(cycles) else fail BadCommand.usage(verb))
+    (:stop, []) => :stop
+    (:wait, []) => :wait
+    (:counts, []) => :counts
     (:quit, []) => :quit
     else => fail BadCommand.usage(verb)
   }
 }
+
+fn parse_order(word: Str) -> Order? { Order.of(try word.to_int()) }
 
 fn parse_change(word: Str) -> Change fails BadCommand {
   (name, some(number)) = word.cut('=') else fail BadCommand.usage(:set)

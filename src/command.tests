@@ -21,3 +21,7 @@ expect parse("dance") fails :unknown_command
 test "no line makes the parser panic" (verb: Verb, rest: Text) {
   _ = parse("{verb.name} {rest}") catch _ { return }
 }
+
+expect parse("run") == :run(1)
+expect parse("run 1000000") == :run(1_000_000)
+expect parse("run {each("0", "-1", "1000001", "2.5", "1 2")}") fails :usage(:run)

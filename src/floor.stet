@@ -7,6 +7,9 @@ import ./press { Press }
 const wake_interval = 20ms
 const max_ticks_at_once = 500  // After a stall, clients are answered while the press catches up.
 
+// Woken when a shot comes out, and when a run is stopped.
+pub const progressed = tasks.Notify.new()
+
 // How many seconds pass on the press in each real one.
 pub type Speed = Int where 1 <= it <= 1000
 
@@ -21,8 +24,10 @@ pub fn keep_time(speed: Speed) {
   loop {
     ticks_due = (Clock.monotonic() - started) * speed / tick - ticks_done
     batch = min(ticks_due, max_ticks_at_once)
-    shared_state.change(Floor, (press, _) => {
+    shared_state.change(Floor, (press, tx) => {
+      shots_before = press.tally.shots
       for _ in 0..batch { press.advance() }
+      if press.tally.shots > shots_before { tx.wake_all(progressed) }
     })
 
     ticks_done += batch

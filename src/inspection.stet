@@ -21,6 +21,13 @@ pub table Defect | meaning: Str {
 
 pub type Verdict = good | reject(Defect)
 
+pub fn Verdict.name(self) -> Str {
+  match self {
+    :good => "good"
+    :reject(defect) => defect.name
+  }
+}
+
 pub type Cup {
   pub readonly part: Part,
   pub readonly defects: List<Defect>,

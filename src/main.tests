@@ -1,5 +1,6 @@
 // These tests run the real main on a simulated network and clock.
-import server/scenarios { checkpoint, send_sigterm, wait, write_bytes }
+import tasks
+import server/scenarios { checkpoint, send_sigterm, wait, write_bytes, write_bytes_until }
 import ./reply
 
 fn with_server(scenario: fn()) {
@@ -11,9 +12,28 @@ fn send(connection: Str, line: Str) -> Text {
   write_bytes(connection, "{line}\n", 1s).bytes().utf8_lossy().trim_prefix(reply.greeting)
 }
 
+// Sends lines that end with `wait`, and returns what comes back until the press is idle.
+fn send_and_wait(connection: Str, lines: Str) -> Text {
+  answer = write_bytes_until(
+    connection,
+    "{lines}\nwait\n",
+    5m,
+    so_far => so_far.bytes().contains("ok phase=idle"),
+  )
+  answer.bytes().utf8_lossy().trim_prefix(reply.greeting)
+}
+
+fn with_soaked_press(scenario: fn()) {
+  with_server(() => {
+    expect send("ann", "heat on") == "ok\n"
+    wait(70s)
+    scenario()
+  })
+}
+
 test "technicians share one press" with scenarios {
   with_server(() => {
-    expect send("ann", "set hold_time=3.5 hold_pressure=450") == "ok\n"
+    expect send("ann", "set hold_time=3.5 hold_pressure=450") == "ok effective=now\n"
     listed = send("bob", "settings")
     expect listed.contains("setting hold_time=3.5 unit=s range=0..10\n")
     expect listed.contains("setting hold_pressure=450 unit=bar range=0..1000\n")
@@ -41,7 +61,7 @@ test "an unknown command closes only a connection that opens with it" with scena
 
 test "a line that is too long is refused" with scenarios {
   with_server(() => {
-    expect send("ann", "set hold_time=3".pad_end(1024)) == "ok\n"
+    expect send("ann", "set hold_time=3".pad_end(1024)) == "ok effective=now\n"
     expect send("ann", "set hold_time=3".pad_end(1025)).starts_with("error too_long:")
   })
 }
@@ -57,8 +77,63 @@ test "the barrel heats and soaks as time passes" with scenarios {
   })
 }
 
-test "a shutdown doesn't wait for an idle client" with scenarios {
+test "a run is refused while cold, waits for the soak, and then reports each shot" with scenarios {
   with_server(() => {
+    expect send("ann", "run 2").starts_with("error heaters_off:")
+    expect send("ann", "heat on\nrun 2") == "ok\nok phase=soaking shots=0 queued=2\n"
+    expect send("ann", "heat off").starts_with("error running:")
+    expect send("ann", "status").contains("screw revolutions=0.0 ")
+    expect send_and_wait("ann", "set clamp_force=1200") == """
+      ok effective=now
+      shot 1 cycle=13.7 cushion=10.04 cups=good,flash,good,good,good,good
+      shot 2 cycle=13.2 cushion=10.01 cups=good,flash,good,good,good,good
+      ok phase=idle shots=2 queued=0
+
+      """
+
+    counts = send("ann", "counts")
+    expect counts.contains("cavity 2 good=0 short=0 flash=2 crack=0 ")
+    expect counts.contains("total shots=2 good=10 short=0 flash=2 crack=0 ")
+  })
+}
+
+test "a change during a cycle is shown as pending until that cycle ends" with scenarios {
+  with_soaked_press(() => {
+    _ = send("ann", "run 1")
+    expect send("bob", "set cool_time=8") == "ok effective=next_cycle\n"
+    expect send("bob", "settings").contains("cool_time=5 unit=s range=0..60 next=8\n")
+
+    shots = send_and_wait("ann", "run 1")
+    expect shots.contains("shot 1 cycle=13.7 ") and shots.contains("shot 2 cycle=16.2 ")
+    expect send("bob", "settings").contains("cool_time=8 unit=s range=0..60\n")
+  })
+}
+
+test "technicians who act at once lose none of each other's changes or orders" with scenarios {
+  with_soaked_press(() => {
+    wishes = ["hold_time=3", "cool_time=6", "transfer=18"]
+    _ = simulate(
+      only: [],
+      () => tasks.map_index(3, at => send("client-{at}", "set {wishes[at]}\nrun")),
+    )
+    expect send_and_wait("ann", "").ends_with("ok phase=idle shots=3 queued=0\n")
+
+    listed = send("ann", "settings")
+    expect wishes.all(wish => listed.contains("setting {wish} "))
+  })
+}
+
+test "one technician's stop ends another's wait" with scenarios {
+  with_server(() => {
+    _ = send("ann", "heat on\nrun 5\nwait")
+    expect send("bob", "stop") == "ok phase=idle shots=0 queued=0\n"
+    expect send("ann", "") == "ok phase=idle shots=0 queued=0\n"
+  })
+}
+
+test "a shutdown doesn't wait for an idle client, or for a run" with scenarios {
+  with_server(() => {
+    _ = send("bob", "heat on\nrun 5\nwait")
     _ = send("ann", "settings")
     since = checkpoint()
     send_sigterm()

@@ -2,7 +2,9 @@
 // with `ok` or `error`.
 import ./barrel { Zone, soak_time }
 import ./command { BadCommand }
-import ./press { Press, Refusal }
+import ./inspection { Defect, Verdict }
+import ./mold { Cavity }
+import ./press { Press, Refusal, Report }
 import ./recipe { Setting, Value }
 
 pub const greeting = "ok cup molding press\n"
@@ -35,10 +37,22 @@ pub fn refusal(reason: Refusal) -> Text {
   })
 }
 
+pub fn accepted(press: Press) -> Text {
+  if press.is_in_cycle() { "ok effective=next_cycle\n" } else { "ok effective=now\n" }
+}
+
+fn progress(press: Press) -> Text {
+  "phase={press.phase().name} shots={press.tally.shots} queued={press.queued}"
+}
+
+pub fn ok_with_progress(press: Press) -> Text { "ok {progress(press)}\n" }
+
 pub fn settings(press: Press) -> Text {
   listing(Setting.all.map(setting => {
     value = press.recipe.value(setting)
-    "setting {setting.name}={number(value)} unit={setting.unit} range={range(setting)}"
+    next = press.next_recipe.value(setting)
+    pending = if next == value { "" } else { " next={number(next)}" }
+    "setting {setting.name}={number(value)} unit={setting.unit} range={range(setting)}{pending}"
   }))
 }
 
@@ -46,8 +60,46 @@ pub fn status(press: Press) -> Text {
   barrel = press.barrel
   heat = if barrel.is_heating { "on" } else { "off" }
   zones = Zone.all.map(zone => "{zone.name}={barrel.celsius(zone).to_fixed(1)}").join(" ")
+  steel = Cavity.all.map(cavity => press.mold.temperature(cavity).to_fixed(1)).join(",")
+  screw = press.screw
   listing([
-    "press clock={seconds(press.clock)}",
+    "press {progress(press)} clock={seconds(press.clock)}",
     "barrel heat={heat} {zones} soak_left={seconds(soak_time - barrel.soaked_for)}",
+    "screw revolutions={screw.revolutions.to_fixed(1)} melt={screw.melt.temperature.to_fixed(1)}",
+    "mold steel={steel}",
   ])
+}
+
+fn summary(report: Report) -> Text {
+  cushion = report.shot.molding.cushion().to_fixed(2)
+  cups = report.shot.cups.map(cup => cup.verdict.name()).join(",")
+  "shot {report.number} cycle={seconds(report.cycle_time)} cushion={cushion} cups={cups}"
+}
+
+// A line of data for each shot whose number is above `seen`, or a count of those that are no longer
+// kept. It doesn't close the reply.
+pub fn shots_after(press: Press, seen: Int) -> Text {
+  skipped = press.tally.shots - press.reports.size - seen
+  var lines = if skipped > 0 { "skipped shots={skipped}\n" } else { "" }
+  for report in press.reports {
+    if report.number > seen { lines.add("{summary(report)}\n") }
+  }
+
+  lines
+}
+
+pub fn counts(press: Press) -> Text {
+  tally = press.tally
+  var lines = Cavity.all.map(cavity => {
+    "cavity {cavity.number()} {by_verdict(verdict => tally.counts(cavity).of(verdict))}"
+  })
+
+  totals = by_verdict(verdict => Cavity.all.sum(cavity => tally.counts(cavity).of(verdict)))
+  lines.push("total shots={tally.shots} {totals}")
+  listing(lines)
+}
+
+fn by_verdict(count: fn(Verdict) -> Int) -> Text {
+  rejects = Defect.all.map(defect => "{defect.name}={count(:reject(defect))}")
+  "good={count(:good)} {rejects.join(" ")}"
 }

@@ -8,6 +8,7 @@ import ./floor { Floor }
 import ./reply
 
 const max_line_size = 1024  // A `set` of every setting takes about a quarter of this.
+const shutdown_check_interval = 500ms
 
 pub const options: listener.Options = listener.Options {
   idle_timeout: 30m,  // A technician may study a shot for a good while.
@@ -35,25 +36,61 @@ pub fn handle_connection(edit connection: listener.Connection) {
     }
 
     has_sent_command = true
-    connection.send(carry_out(request) catch refusal { reply.refusal(refusal) })
+    connection.send(carry_out(edit connection, request))
     if request is :quit { return }
   }
 }
 
-fn carry_out(request: Command) -> Text {
+// Returns the reply, or for `wait` the end of it.
+fn carry_out(edit connection: listener.Connection, request: Command) -> Text {
   match request {
-    :set(changes) => {
-      shared_state.change(Floor, (press, _) => press.set(changes))
+    :set(changes) => shared_state.change(Floor, (press, _) => {
+      press.set(changes)
+      reply.accepted(press)
+    })
+    :heat(is_on) => shared_state.change(Floor, (press, _) => {
+      press.switch_heaters(is_on) catch refusal { return reply.refusal(refusal) }
       "ok\n"
-    }
+    })
+    :run(cycles) => shared_state.change(Floor, (press, _) => {
+      press.run(cycles) catch refusal { return reply.refusal(refusal) }
+      reply.ok_with_progress(press)
+    })
+    :stop => shared_state.change(Floor, (press, tx) => {
+      press.stop()
+      tx.wake_all(floor.progressed)
+      reply.ok_with_progress(press)
+    })
+    :wait => follow_run(edit connection)
     :settings => shared_state.read(Floor, press => reply.settings(press))
-    :heat(is_on) => {
-      shared_state.change(Floor, (press, _) => press.switch_heaters(is_on))
-      "ok\n"
-    }
     :status => shared_state.read(Floor, press => reply.status(press))
+    :counts => shared_state.read(Floor, press => reply.counts(press))
     :quit => "ok bye\n"
   }
+}
+
+// Sends a line for each shot that comes out, and returns the closing line once the press is idle.
+fn follow_run(edit connection: listener.Connection) -> Text {
+  var seen = shared_state.read(Floor, press => press.tally.shots)
+  while not listener.is_draining() {
+    (news, shots, closing) = shared_state.read(Floor, press => {
+      last_line = if press.is_running() { none } else { reply.ok_with_progress(press) }
+      (reply.shots_after(press, seen), press.tally.shots, last_line)
+    })
+
+    connection.send(news)
+    if closing is some(line) { return line }
+
+    seen = shots
+    connection.flush()
+
+    // A client that has closed its sending side, as a piped script does, may still be reading.
+    _ = connection.wait_for(floor.progressed, shutdown_check_interval, () => {
+      shared_state.read(Floor, press => press.tally.shots > seen or not press.is_running())
+    })
+  }
+
+  reply.error("shutdown", "the server is stopping")
 }
 
 // The listener calls this whenever a connection ends, unless handle_connection returned normally.
