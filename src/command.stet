@@ -11,7 +11,11 @@ pub type Command =
   | stop
   | wait
   | counts
+  | history
+  | show(View, shot: Int?)  // With no number, it shows the latest shot.
   | quit
+
+pub type View = cups | curve | plot
 
 pub type BadCommand = unknown_command | usage(Verb) | unknown_setting | bad_value(Setting)
 
@@ -24,6 +28,10 @@ pub table Verb | usage: Str           | purpose: Str {
   stop         | "stop"               | "finish the cycle under way, and cancel the rest"
   wait         | "wait"               | "show each shot as it comes out, until the press is idle"
   counts       | "counts"             | "count each cavity's cups by verdict"
+  history      | "history"            | "list the latest shots, a line each"
+  shot         | "shot [NUMBER]"      | "show a shot's settings, readings and cups"
+  curve        | "curve [NUMBER]"     | "list a shot's pressures, every 50 ms"
+  plot         | "plot [NUMBER]"      | "draw a shot's pressure curve"
   quit         | "quit"               | "close this connection"
 }
 
@@ -43,12 +51,24 @@ pub fn parse(line: Str) -> Command fails BadCommand {
     (:stop, []) => :stop
     (:wait, []) => :wait
     (:counts, []) => :counts
+    (:history, []) => :history
+    (:shot, _) => :show(:cups, parse_shot_number(verb, arguments))
+    (:curve, _) => :show(:curve, parse_shot_number(verb, arguments))
+    (:plot, _) => :show(:plot, parse_shot_number(verb, arguments))
     (:quit, []) => :quit
     else => fail BadCommand.usage(verb)
   }
 }
 
 fn parse_order(word: Str) -> Order? { Order.of(try word.to_int()) }
+
+fn parse_shot_number(verb: Verb, arguments: [Str]) -> Int? fails BadCommand {
+  match arguments {
+    [] => none
+    [word] if word.to_int() is some(number) and number >= 1 => number
+    else => fail BadCommand.usage(verb)
+  }
+}
 
 fn parse_change(word: Str) -> Change fails BadCommand {
   (name, some(number)) = word.cut('=') else fail BadCommand.usage(:set)

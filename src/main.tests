@@ -97,6 +97,22 @@ test "a run is refused while cold, waits for the soak, and then reports each sho
   })
 }
 
+test "a shot has a verdict for every cup, and a pressure curve" with scenarios {
+  with_soaked_press(() => {
+    _ = send_and_wait("ann", "set clamp_force=1200\nrun")
+    cups = send("ann", "shot 1")
+      .lines()
+      .filter_map(line => line.strip_prefix("cup ")?.cut_text(" filled").0)
+    expect cups.join(" ").replace("verdict=", "") == "1 good 2 flash 3 good 4 good 5 good 6 good"
+
+    curve = send("ann", "curve")
+    expect curve.contains("sample time=0.00 screw=70.00 nozzle=0 cavities=0,0,0,0,0,0\n")
+    expect curve.count("sample ") == 66  // Filling and packing take just under 3.3 s.
+    expect send("ann", "plot").contains("*****")
+    expect send("ann", "history").lines().size == 2
+  })
+}
+
 test "a change during a cycle is shown as pending until that cycle ends" with scenarios {
   with_soaked_press(() => {
     _ = send("ann", "run 1")

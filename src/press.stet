@@ -91,6 +91,11 @@ pub fn Press.phase(self) -> Phase {
   }
 }
 
+// Returns the report on the shot with this number, or with no number, the latest.
+pub fn Press.report(self, number: Int?) -> read Report? {
+  @reports.last_where(report => number is none or report.number == number)
+}
+
 // Makes all of the changes now, or holds them until the cycle under way has ended.
 pub fn Press.set(edit self, changes: [Change]) {
   claim @next_recipe == (old @next_recipe).changed(changes)

@@ -1,9 +1,11 @@
 // Words what the press sends. A reply is any number of lines of data, and then one line that begins
 // with `ok` or `error`.
 import ./barrel { Zone, soak_time }
-import ./command { BadCommand }
-import ./inspection { Defect, Verdict }
+import ./command { BadCommand, View }
+import ./inspection { Cup, Defect, Verdict }
 import ./mold { Cavity }
+import ./molding { Sample }
+import ./plot
 import ./press { Press, Refusal, Report }
 import ./recipe { Setting, Value }
 
@@ -102,4 +104,63 @@ pub fn counts(press: Press) -> Text {
 fn by_verdict(count: fn(Verdict) -> Int) -> Text {
   rejects = Defect.all.map(defect => "{defect.name}={count(:reject(defect))}")
   "good={count(:good)} {rejects.join(" ")}"
+}
+
+pub fn history(press: Press) -> Text { listing(press.reports.map(report => summary(report))) }
+
+pub fn show(press: Press, view: View, shot_number: Int?) -> Text {
+  report = press.report(shot_number)
+    else return error("no_such_shot", "`history` lists the shots that are kept")
+  curve = report.shot.molding.curve
+  var lines: List<Text> = [summary(report)]
+  lines.append(match view {
+    :cups => details(report)
+    :curve => curve.map(sample => sample_line(sample))
+    :plot => plot.draw(curve)
+  })
+
+  listing(lines)
+}
+
+fn details(report: Report) -> List<Text> {
+  shot = report.shot
+  values = Setting.all.map(setting => "{setting.name}={number(shot.recipe.value(setting))}")
+  readings = [
+    "fill_time={shot.molding.fill_time.float_seconds().to_fixed(2)}",
+    "peak_pressure={shot.molding.peak_pressure.to_fixed(0)}",
+    "melt_temp={shot.melt.temperature.to_fixed(1)}",
+    "weight={shot.molding.weight().to_fixed(2)}",
+  ]
+
+  lines: List<Text> = ["recipe {values.join(" ")}", "readings {readings.join(" ")}"]
+  lines + shot.cups.map(cup => cup_line(cup))
+}
+
+fn cup_line(cup: Cup) -> Text {
+  part = cup.part
+  var fields: List<Text> = [
+    "verdict={cup.verdict.name()}",
+    "filled={(part.filled * 100.0).floor()}%",
+    "weight={part.weight().to_fixed(2)}",
+    "peak_pressure={part.peak_pressure.to_fixed(0)}",
+    "eject_temp={part.temperature.to_fixed(1)}",
+  ]
+
+  others = cup.defects.filter(defect => cup.verdict != :reject(defect))
+  if not others.is_empty() {
+    fields.push("also={others.map(defect => defect.name).join(",")}")
+  }
+
+  "cup {part.cavity.number()} {fields.join(" ")}"
+}
+
+fn sample_line(sample: Sample) -> Text {
+  fields = [
+    "time={sample.time.float_seconds().to_fixed(2)}",
+    "screw={sample.position.to_fixed(2)}",
+    "nozzle={sample.nozzle.to_fixed(0)}",
+    "cavities={sample.cavities.map(pressure => pressure.to_fixed(0)).join(",")}",
+  ]
+
+  "sample {fields.join(" ")}"
 }

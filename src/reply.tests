@@ -1,4 +1,4 @@
-import ./helpers { run_out, soaked_press }
+import ./helpers { Dials, run_out, soaked_press }
 
 test "a client that falls behind is told how many shots it missed" {
   var press = soaked_press("")
@@ -6,4 +6,33 @@ test "a client that falls behind is told how many shots it missed" {
   expect shots_after(press, 1).starts_with("skipped shots=2\nshot 4 ")
   expect shots_after(press, 3).starts_with("shot 4 ")
   expect shots_after(press, 103) == ""
+}
+
+test "a shot can be shown only while it's kept" {
+  var press = soaked_press("")
+  expect show(press, :cups, none).starts_with("error no_such_shot:")
+  run_out(edit press, 101)
+  expect show(press, :cups, none).starts_with("shot 101 ")
+  expect show(press, :cups, 2).starts_with("shot 2 ")
+  expect show(press, :cups, 1).starts_with("error no_such_shot:")
+  expect show(press, :cups, 102).starts_with("error no_such_shot:")
+}
+
+test "a cup's lesser defects are listed after its verdict" {
+  var press = soaked_press("transfer=30 hold_time=0 cool_time=0")
+  run_out(edit press, 1)
+  line = cup_line(press.reports[0].shot.cups[0])
+  expect line.starts_with("cup 1 verdict=short ") and line.ends_with(" also=warp,sink")
+}
+
+test "any settings give real numbers, and a plot that fits a terminal" (dials: Dials) {
+  var press = soaked_press("")
+  press.set(dials.changes())
+  run_out(edit press, 2)
+  for view in View.all {
+    shown = show(press, view, none).lower_ascii()
+    expect not ["nan", "inf", "=-", ",-"].any(wrong => shown.contains(wrong))
+  }
+
+  expect show(press, :plot, none).lines()[1..].all(line => line.size <= 80)
 }

@@ -65,6 +65,8 @@ fn carry_out(edit connection: listener.Connection, request: Command) -> Text {
     :settings => shared_state.read(Floor, press => reply.settings(press))
     :status => shared_state.read(Floor, press => reply.status(press))
     :counts => shared_state.read(Floor, press => reply.counts(press))
+    :history => shared_state.read(Floor, press => reply.history(press))
+    :show(view, shot) => shared_state.read(Floor, press => reply.show(press, view, shot))
     :quit => "ok bye\n"
   }
 }
