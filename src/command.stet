@@ -13,26 +13,29 @@ pub type Command =
   | counts
   | history
   | show(View, shot: Int?)  // With no number, it shows the latest shot.
+  | damage_valve
+  | replace_valve
   | quit
 
 pub type View = cups | curve | plot
 
 pub type BadCommand = unknown_command | usage(Verb) | unknown_setting | bad_value(Setting)
 
-pub table Verb | usage: Str           | purpose: Str {
-  set          | "set NAME=VALUE ..." | "change settings, all or none"
-  settings     | "settings"           | "list the settings and their ranges"
-  heat         | "heat on|off"        | "switch the barrel's heaters"
-  status       | "status"             | "show what the press is doing, and its temperatures"
-  run          | "run [1..1000000]"   | "order that many more cycles, or one"
-  stop         | "stop"               | "finish the cycle under way, and cancel the rest"
-  wait         | "wait"               | "show each shot as it comes out, until the press is idle"
-  counts       | "counts"             | "count each cavity's cups by verdict"
-  history      | "history"            | "list the latest shots, a line each"
-  shot         | "shot [NUMBER]"      | "show a shot's settings, readings and cups"
-  curve        | "curve [NUMBER]"     | "list a shot's pressures, every 50 ms"
-  plot         | "plot [NUMBER]"      | "draw a shot's pressure curve"
-  quit         | "quit"               | "close this connection"
+pub table Verb | usage: Str             | purpose: Str {
+  set          | "set NAME=VALUE ..."   | "change settings, all or none"
+  settings     | "settings"             | "list the settings and their ranges"
+  heat         | "heat on|off"          | "switch the barrel's heaters"
+  status       | "status"               | "show what the press is doing, and its temperatures"
+  run          | "run [1..1000000]"     | "order that many more cycles, or one"
+  stop         | "stop"                 | "finish the cycle under way, and cancel the rest"
+  wait         | "wait"                 | "show each shot as it comes out, until the press is idle"
+  counts       | "counts"               | "count each cavity's cups by verdict"
+  history      | "history"              | "list the latest shots, a line each"
+  shot         | "shot [NUMBER]"        | "show a shot's settings, readings and cups"
+  curve        | "curve [NUMBER]"       | "list a shot's pressures, every 50 ms"
+  plot         | "plot [NUMBER]"        | "draw a shot's pressure curve"
+  valve        | "valve damage|replace" | "start a leak, or fit a new valve"
+  quit         | "quit"                 | "close this connection"
 }
 
 pub fn parse(line: Str) -> Command fails BadCommand {
@@ -55,6 +58,8 @@ pub fn parse(line: Str) -> Command fails BadCommand {
     (:shot, _) => :show(:cups, parse_shot_number(verb, arguments))
     (:curve, _) => :show(:curve, parse_shot_number(verb, arguments))
     (:plot, _) => :show(:plot, parse_shot_number(verb, arguments))
+    (:valve, ["damage"]) => :damage_valve
+    (:valve, ["replace"]) => :replace_valve
     (:quit, []) => :quit
     else => fail BadCommand.usage(verb)
   }

@@ -85,8 +85,8 @@ test "a run is refused while cold, waits for the soak, and then reports each sho
     expect send("ann", "status").contains("screw revolutions=0.0 ")
     expect send_and_wait("ann", "set clamp_force=1200") == """
       ok effective=now
-      shot 1 cycle=13.7 cushion=10.04 cups=good,flash,good,good,good,good
-      shot 2 cycle=13.2 cushion=10.01 cups=good,flash,good,good,good,good
+      shot 1 cycle=13.7 cushion=10.04 valve=sound cups=good,flash,good,good,good,good
+      shot 2 cycle=13.2 cushion=10.01 valve=sound cups=good,flash,good,good,good,good
       ok phase=idle shots=2 queued=0
 
       """
@@ -110,6 +110,18 @@ test "a shot has a verdict for every cup, and a pressure curve" with scenarios {
     expect curve.count("sample ") == 66  // Filling and packing take just under 3.3 s.
     expect send("ann", "plot").contains("*****")
     expect send("ann", "history").lines().size == 2
+  })
+}
+
+test "the press reports a leaking valve until it's replaced" with scenarios {
+  with_soaked_press(() => {
+    expect send("instructor", "valve damage") == "ok\n"
+    expect send("ann", "status").contains("valve=sound")
+    shots = send_and_wait("ann", "run 6")
+    expect ["sound", "suspect", "leaking"].all(diagnosis => shots.count("valve={diagnosis} ") == 2)
+    expect send("ann", "status").contains("valve=leaking")
+    expect send("ann", "valve replace") == "ok\n"
+    expect send("ann", "status").contains("valve=sound")
   })
 }
 

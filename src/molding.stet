@@ -21,14 +21,17 @@ pub type Molding {
   pub readonly curve: List<Sample> = [],
   pub readonly fill_time: Duration = 0s,
   pub readonly peak_pressure: F64 = 0.0,
+  leak: F64,
   time: Duration = 0s,
   position: F64,
   pressure: F64 = 0.0,
 }
 
-pub fn Molding.new(recipe: Recipe, mold: Mold, melt_temperature: F64) -> Molding {
+// `leak` is how many cm³/s slip back past the screw's valve for each bar.
+pub fn Molding.new(recipe: Recipe, mold: Mold, melt_temperature: F64, leak: F64 = 0.0) -> Molding {
   var molding = Molding {
     parts: per_cavity(cavity => Part(cavity, mold.temperature(cavity), melt_temperature)),
+    leak,
     position: recipe.number(:shot_size),
   }
 
@@ -67,7 +70,7 @@ fn Molding.pack(edit self, recipe: Recipe) {
 // the barrel can't move, and so can't keep up the pressure.
 fn Molding.push(edit self, max_speed: F64, max_pressure: F64) {
   seconds = step.float_seconds()
-  conductance = @parts.sum(part => part.conductance())
+  conductance = @leak + @parts.sum(part => part.conductance())
   pushback = @parts.sum(part => part.conductance() * part.pressure())
   stroke_at_max_pressure = (conductance * max_pressure - pushback) * seconds / screw_area
   stroke = min(min(max_speed * seconds, @position), stroke_at_max_pressure)

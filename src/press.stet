@@ -5,6 +5,7 @@ import ./recipe { Change, Recipe }
 import ./screw { Screw }
 import ./shot { Shot }
 import ./tally { Tally, adds_one_shot }
+import ./valve { Diagnosis, Monitor, Valve }
 
 pub const shots_kept = 100
 
@@ -15,7 +16,7 @@ pub type Refusal = heaters_off | running
 pub type Order = Int where 1 <= it <= 1_000_000
 
 // A cycle that has ended.
-pub data Report { number: Int, cycle_time: Duration, shot: Frozen<Shot> }
+pub data Report { number: Int, cycle_time: Duration, shot: Frozen<Shot>, diagnosis: Diagnosis }
 
 // A shot is worked out whole once the screw is charged, and the cycle then lasts as long as it
 // says.
@@ -32,6 +33,8 @@ pub type Press {
   pub readonly cycles_started: Int = 0,
   pub readonly tally: Tally = Tally(),
   pub readonly reports: List<Report> = [],  // the latest `shots_kept`, oldest first
+  pub readonly monitor: Monitor = Monitor(),
+  valve: Valve = Valve(),
   stage: Stage = :between_cycles,
   cycle_start: Duration = 0s,
 }
@@ -121,6 +124,15 @@ pub fn Press.run(edit self, cycles: Order) fails Refusal {
 // Empties the queue. A cycle under way goes on to its end, so that its cups are counted.
 pub fn Press.stop(edit self) { @queued = 0 }
 
+// For an instructor: starts a leak, and leaves the press and its technicians to notice.
+pub fn Press.damage_valve(edit self) { @valve.damage() }
+
+pub fn Press.replace_valve(edit self) fails Refusal {
+  if @is_running() { fail Refusal.running }
+  @valve = Valve()
+  @monitor = Monitor()
+}
+
 // Lets one tick pass.
 pub fn Press.advance(edit self) {
   @pass_heat()
@@ -153,7 +165,8 @@ fn Press.charge(edit self) {
   @screw.turn(@recipe, @barrel)
   if not @screw.is_charged(@recipe) { return }
 
-  shot = Shot(@recipe, @mold, @screw.melt)
+  shot = Shot(@recipe, @mold, @screw.melt, @valve.leak())
+  @valve.endure_shot()
   @screw.discharge(shot.molding.cushion())
   @stage = :molding(Frozen.of(shot), @clock)
 }
@@ -162,8 +175,14 @@ fn Press.eject(edit self) {
   :molding(shot, _) = @stage else panic("there is a shot in the mold")
   shot.warm(edit @mold)
   @tally.record(shot.cups)
+  @monitor.observe(shot.cushion_shortfall())
   if @reports.size >= shots_kept { @reports.remove(0) }
-  @reports.push(Report { number: @tally.shots, cycle_time: @clock - @cycle_start, shot })
+  @reports.push(Report {
+    number: @tally.shots,
+    cycle_time: @clock - @cycle_start,
+    shot,
+    diagnosis: @monitor.diagnosis(),
+  })
 
   @stage = :between_cycles
   @recipe = @next_recipe

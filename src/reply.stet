@@ -65,7 +65,7 @@ pub fn status(press: Press) -> Text {
   steel = Cavity.all.map(cavity => press.mold.temperature(cavity).to_fixed(1)).join(",")
   screw = press.screw
   listing([
-    "press {progress(press)} clock={seconds(press.clock)}",
+    "press {progress(press)} clock={seconds(press.clock)} valve={press.monitor.diagnosis().name}",
     "barrel heat={heat} {zones} soak_left={seconds(soak_time - barrel.soaked_for)}",
     "screw revolutions={screw.revolutions.to_fixed(1)} melt={screw.melt.temperature.to_fixed(1)}",
     "mold steel={steel}",
@@ -73,9 +73,14 @@ pub fn status(press: Press) -> Text {
 }
 
 fn summary(report: Report) -> Text {
-  cushion = report.shot.molding.cushion().to_fixed(2)
-  cups = report.shot.cups.map(cup => cup.verdict.name()).join(",")
-  "shot {report.number} cycle={seconds(report.cycle_time)} cushion={cushion} cups={cups}"
+  fields = [
+    "cycle={seconds(report.cycle_time)}",
+    "cushion={report.shot.molding.cushion().to_fixed(2)}",
+    "valve={report.diagnosis.name}",
+    "cups={report.shot.cups.map(cup => cup.verdict.name()).join(",")}",
+  ]
+
+  "shot {report.number} {fields.join(" ")}"
 }
 
 // A line of data for each shot whose number is above `seen`, or a count of those that are no longer

@@ -4,6 +4,7 @@ import ./mold { Cavity, Mold, cavity_count, per_cavity }
 import ./molding { Molding }
 import ./recipe { Recipe }
 import ./screw { Melt }
+import ./valve
 
 pub type Shot {
   pub readonly recipe: Recipe,
@@ -12,16 +13,20 @@ pub type Shot {
   pub readonly cups: [Cup; cavity_count],
 }
 
-pub fn Shot.new(recipe: Recipe, mold: Mold, melt: Melt) -> Shot {
+pub fn Shot.new(recipe: Recipe, mold: Mold, melt: Melt, leak: F64 = 0.0) -> Shot {
   claim result.recipe == recipe
 
-  molding = Molding(recipe, mold, melt.temperature)
+  molding = Molding(recipe, mold, melt.temperature, leak)
   cups = per_cavity(cavity => inspection.inspect(molding.parts[Int(cavity)], melt, recipe))
   Shot { recipe, melt, molding, cups }
 }
 
 pub fn Shot.time_in_mold(self) -> Duration {
   @molding.fill_time + @recipe.hold_time() + @recipe.cool_time()
+}
+
+pub fn Shot.cushion_shortfall(self) -> F64 {
+  valve.cushion_shortfall(@recipe.number(:shot_size), @molding.cushion(), @molding.weight())
 }
 
 // Gives the mold the heat that the cups lost in it.

@@ -61,6 +61,14 @@ fn carry_out(edit connection: listener.Connection, request: Command) -> Text {
       tx.wake_all(floor.progressed)
       reply.ok_with_progress(press)
     })
+    :damage_valve => {
+      shared_state.change(Floor, (press, _) => press.damage_valve())
+      "ok\n"
+    }
+    :replace_valve => shared_state.change(Floor, (press, _) => {
+      press.replace_valve() catch refusal { return reply.refusal(refusal) }
+      "ok\n"
+    })
     :wait => follow_run(edit connection)
     :settings => shared_state.read(Floor, press => reply.settings(press))
     :status => shared_state.read(Floor, press => reply.status(press))

@@ -1,0 +1,79 @@
+import ./helpers { Dials, changes, run_out, soaked_press }
+import ./recipe
+
+fn diagnosis_after(shortfalls: [F64]) -> Diagnosis {
+  var monitor = Monitor()
+  for shortfall in shortfalls { monitor.observe(shortfall) }
+  monitor.diagnosis()
+}
+
+expect diagnosis_after([]) == :sound
+expect diagnosis_after([1.0, 1.0, 1.0]) == :sound
+expect diagnosis_after([2.0, 2.0, 0.0, 2.0, 2.0]) == :suspect
+expect diagnosis_after([1.1, 1.1, 1.1, 0.0]) == :leaking
+
+test "a leak shrinks the cushion, and is recognized before it spoils a cup" {
+  var press = soaked_press("")
+  press.damage_valve()
+  run_out(edit press, 50)  // The valve is then worn out.
+
+  reports = press.reports
+  expect reports.map(report => report.shot.molding.cushion()).reversed().is_sorted()
+  alarm = reports.find_where(report => report.diagnosis is :leaking) else panic("no alarm")
+  expect reports[..alarm + 1].all(report => report.shot.cups.all(cup => cup.verdict is :good))
+  expect reports[49].shot.molding.cushion() == 0.0
+  expect reports[49].shot.cups.all(cup => cup.verdict is not :good)
+}
+
+test "a leak is recognized while the technician chases it with more melt" {
+  var press = soaked_press("")
+  press.damage_valve()
+  for added in 0..6 {
+    press.set(changes("shot_size={70 + added} transfer={17 + added}"))
+    run_out(edit press, 1)
+  }
+
+  expect press.monitor.diagnosis() is :leaking
+}
+
+test "a leak is recognized with any one setting at either end of its range" {
+  setting = each(recipe.Setting.all)
+  var press = soaked_press("{setting.name}={each(setting.low, setting.high)}")
+  press.damage_valve()
+  run_out(edit press, 15)
+  expect press.monitor.diagnosis() is :leaking
+}
+
+test "a cushion that the technician shrinks isn't blamed on the valve" {
+  var press = soaked_press("")
+  for turn in 0..12 {
+    press.set(changes("shot_size={70 - turn} hold_pressure={400 + 50 * turn}"))
+    run_out(edit press, 1)
+  }
+
+  expect press.reports[11].shot.molding.cushion() == 0.0
+  expect press.reports.all(report => report.diagnosis is :sound)
+}
+
+test "no settings make a sound valve suspect" (adjustments: [Dials; 3]) {
+  var press = soaked_press("")
+  for dials in adjustments {
+    press.set(dials.changes())
+    run_out(edit press, 1)
+    expect press.monitor.diagnosis() is :sound
+  }
+}
+
+test "a new valve, fitted while the press is idle, clears the alarm and restores the cups" {
+  var press = soaked_press("")
+  press.damage_valve()
+  run_out(edit press, 30)
+  press.run(1)
+  expect press.replace_valve() fails :running
+
+  press.stop()
+  press.replace_valve()
+  run_out(edit press, 10)
+  expect press.monitor.diagnosis() is :sound
+  expect press.reports[39].shot.cups.all(cup => cup.verdict is :good)
+}
