@@ -15,6 +15,8 @@ pub type Command =
   | show(View, shot: Int?)  // With no number, it shows the latest shot.
   | damage_valve
   | replace_valve
+  | defects
+  | help
   | quit
 
 pub type View = cups | curve | plot
@@ -35,6 +37,8 @@ pub table Verb | usage: Str             | purpose: Str {
   curve        | "curve [NUMBER]"       | "list a shot's pressures, every 50 ms"
   plot         | "plot [NUMBER]"        | "draw a shot's pressure curve"
   valve        | "valve damage|replace" | "start a leak, or fit a new valve"
+  defects      | "defects"              | "explain each defect, its cure and the risk"
+  help         | "help"                 | "list these commands"
   quit         | "quit"                 | "close this connection"
 }
 
@@ -60,6 +64,8 @@ pub fn parse(line: Str) -> Command fails BadCommand {
     (:plot, _) => :show(:plot, parse_shot_number(verb, arguments))
     (:valve, ["damage"]) => :damage_valve
     (:valve, ["replace"]) => :replace_valve
+    (:defects, []) => :defects
+    (:help, []) => :help
     (:quit, []) => :quit
     else => fail BadCommand.usage(verb)
   }

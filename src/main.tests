@@ -40,6 +40,13 @@ test "technicians share one press" with scenarios {
   })
 }
 
+test "the press explains its commands and its defects" with scenarios {
+  with_server(() => {
+    expect send("ann", "help").contains("command heat on|off ")
+    expect send("ann", "defects").contains("defect flash     raise=clamp_force risk=burn ")
+  })
+}
+
 test "a set with one bad value changes nothing" with scenarios {
   with_server(() => {
     before = send("ann", "settings")

@@ -1,15 +1,16 @@
 // Words what the press sends. A reply is any number of lines of data, and then one line that begins
 // with `ok` or `error`.
 import ./barrel { Zone, soak_time }
-import ./command { BadCommand, View }
+import ./command { BadCommand, Verb, View }
 import ./inspection { Cup, Defect, Verdict }
 import ./mold { Cavity }
 import ./molding { Sample }
 import ./plot
 import ./press { Press, Refusal, Report }
 import ./recipe { Setting, Value }
+import ./remedy
 
-pub const greeting = "ok cup molding press\n"
+pub const greeting = "ok cup molding press, `help` lists the commands\n"
 
 pub fn error(code: Str, message: Str) -> Text { "error {code}: {message}\n" }
 
@@ -24,7 +25,7 @@ fn range(setting: Setting) -> Text { "{number(setting.low)}..{number(setting.hig
 
 pub fn bad_command(problem: BadCommand) -> Text {
   match problem {
-    :unknown_command => error("unknown_command", "that isn't a command")
+    :unknown_command => error("unknown_command", "`help` lists the commands")
     :usage(verb) => error("usage", verb.usage)
     :unknown_setting => error("unknown_setting", "`settings` lists the names")
     :bad_value(setting) =>
@@ -168,4 +169,16 @@ fn sample_line(sample: Sample) -> Text {
   ]
 
   "sample {fields.join(" ")}"
+}
+
+pub fn defects() -> Text {
+  listing(Defect.all.map(defect => {
+    (direction, setting, risk) = remedy.for_defect(defect)
+    cure = "{direction.name}={setting.name} risk={risk.name}"
+    "defect {defect.name.pad_end(9)} {cure.pad_end(34)} {defect.meaning}"
+  }))
+}
+
+pub fn help() -> Text {
+  listing(Verb.all.map(verb => "command {verb.usage.pad_end(21)} {verb.purpose}"))
 }

@@ -75,6 +75,8 @@ fn carry_out(edit connection: listener.Connection, request: Command) -> Text {
     :counts => shared_state.read(Floor, press => reply.counts(press))
     :history => shared_state.read(Floor, press => reply.history(press))
     :show(view, shot) => shared_state.read(Floor, press => reply.show(press, view, shot))
+    :defects => reply.defects()
+    :help => reply.help()
     :quit => "ok bye\n"
   }
 }
