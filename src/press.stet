@@ -51,7 +51,11 @@ pub type Press {
     @barrel.target(zone) * 10 == @recipe.value(zone.setting).units * degree
   }
 
-  // The barrel is soaked throughout every cycle.
+  // The screw turns only in a cycle, and the barrel is soaked throughout every cycle.
+  claim every method {
+    if old @stage is :between_cycles { identical(@screw.revolutions, old @screw.revolutions) }
+  }
+
   claim if @stage is not :between_cycles { @barrel.is_soaked() }
 
   // Each cycle is counted once, when it ends, with the cups that were in the mold.

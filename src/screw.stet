@@ -31,7 +31,8 @@ pub fn Screw.dwell(edit self, barrel: Barrel) {
   @melt.degraded = approach(@melt.degraded, 1.0, life, tick)
 }
 
-// Turns for one tick, which gathers fresh melt in front of the screw, up to the shot size.
+// Turns for one tick, which gathers fresh melt in front of the screw, up to the shot size. If the
+// last cushion is more than that already, the excess is purged.
 pub fn Screw.turn(edit self, recipe: Recipe, barrel: Barrel) {
   proved require barrel.soaked_for >= 5m
 
