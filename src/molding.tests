@@ -45,3 +45,18 @@ test "a screw with no cushion can't hold the pressure" {
 test "a fill that stalls ends after five seconds" {
   expect molded("inject_pressure=200 transfer=0").fill_time == 5s
 }
+
+test "no mix of extremes upsets the flow" {
+  written = [
+    "shot_size={each(50, 100)} transfer={each(0, 45)} inject_speed={each(20, 200)}",
+    "inject_pressure={each(200, 2000)} hold_pressure={each(0, 1000)} hold_time=10",
+  ]
+
+  (steel, melt) = each((5.0, 160.0), (150.0, 340.0))
+  molding = Molding(recipe_with(written.join(" ")), Mold(steel), melt, leak: each(0.0, 0.02))
+  expect 0.0 <= molding.cushion() <= 100.0
+  expect molding.curve.all(sample => 0.0 <= sample.nozzle <= 2000.0)
+  expect molding.parts.all(
+    part => part.weight() > 0.0 and part.peak_pressure <= molding.peak_pressure
+  )
+}

@@ -1,20 +1,34 @@
-// Checks the built server over real sockets. PROGRAM is its path, and PORT is a free port.
+// Runs the built server at its top speed, with its longest shots, for a hundred clients at once.
+// PROGRAM is its path, and PORT is a free port.
 import exec
 import net
 import settings
 import unix
 
+const longest_shots = "set shot_size=100 transfer=0 inject_speed=20 hold_time=10 cool_time=0"
+
 fn main() {
   program = Env.get("PROGRAM") else panic("PROGRAM isn't set")
   port = settings.port("PORT") else panic("PORT isn't set")
-  command = exec.any_program(program, ["--listen", "127.0.0.1:{port}"])
+  command = exec.any_program(program, ["--listen", "127.0.0.1:{port}", "--speed", "1000"])
   :started(server) = exec.start(command, exec.Start { output: :pipe, error: :inherit })
     else panic("the server didn't start")
   if Exec.stream(server, :output)?.next() is none { panic("the server didn't start") }
 
-  client = net.connect("127.0.0.1", port)
-  client.add("set hold_time=3\nsettings\nquit\n".bytes)
-  if not read_to_end(client).contains("hold_time=3 ") { panic("the setting didn't change") }
+  setup = read_to_end(open(port, "heat on\n{longest_shots}\nrun 20\nwait"))
+  if not setup.contains("ok phase=idle shots=20 ") { panic("the first run didn't finish") }
+
+  var clients = List<net.Conn>()
+  for _ in 0..100 { clients.push(open(port, "run\nwait\nshot\ncurve\nplot")) }
+  for client in clients {
+    received = read_to_end(client)
+    if received.count("\ncup ") != 6 { panic("a shot lacks a cup") }
+    if received.count("\nsample ") != 301 { panic("a curve doesn't cover its 15 s") }
+  }
+
+  totals = read_to_end(open(port, "history\ncounts"))
+  if totals.count("\nshot ") != 100 { panic("the history isn't the latest hundred shots") }
+  if cups_per_cavity(totals) != List.filled(6, 120) { panic("the counts don't add up") }
 
   // On Windows, :term is a kill.
   stopped = exec.stop(server, :term, 10s)
@@ -23,8 +37,21 @@ fn main() {
   }
 }
 
+// Connects, and sends the lines and then `quit`.
+fn open(port: net.Port, lines: Str) -> net.Conn {
+  client = net.connect("127.0.0.1", port)
+  client.add("{lines}\nquit\n".bytes)
+  client
+}
+
 fn read_to_end(client: net.Conn) -> Text {
   var received = List<u8>()
   while client.next() is some(bytes) { received.extend(bytes) }
   received.utf8_lossy()
+}
+
+// Adds up each line such as "cavity 1 good=3 short=1".
+fn cups_per_cavity(counts: Str) -> List<Int> {
+  lines = counts.lines().filter(line => line.starts_with("cavity "))
+  lines.map(line => line.words().filter_map(field => field.cut('=').1?.to_int()).sum())
 }
