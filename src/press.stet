@@ -57,6 +57,7 @@ pub type Press {
   }
 
   claim if @stage is not :between_cycles { @barrel.is_soaked() }
+  claim every method { @barrel.soaked_for <= old @barrel.soaked_for + tick }
 
   // Each cycle is counted once, when it ends, with the cups that were in the mold.
   claim @cycles_started == @tally.shots + if @stage is :between_cycles { 0 } else { 1 }
