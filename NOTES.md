@@ -4,6 +4,7 @@
 - **Is there one press, or one for each technician?** There is one for each server. Everyone who can connect may operate it, and nothing is kept over a restart.
 - **When does the screw charge?** A real press charges the next shot while the last one cools, so a new shot size would reach the cups a cycle later than the other settings. The spec wants them to take effect together, so here each cycle begins with its own charge.
 - **What is "soaked"?** Every barrel zone has been within 10 °C of its setting for 5 minutes without a break, with the heaters on.
+- **Which shrinking cushion means a leak?** Harder packing and a smaller shot shrink it too. So the press counts only the part that the cups' weight doesn't explain, and a leak of 1 mm a shot or less goes unreported.
 
 ## Rules that must always hold
 1. A cycle runs from start to end on one set of settings. Whatever I change meanwhile takes effect together, for the next.
@@ -12,3 +13,14 @@
 4. The press tells me when its valve leaks, and never blames a sound valve for my settings.
 5. A setting is never outside the machine's range, and a `set` that is refused changes nothing.
 6. No adjustment is free: the one that cures a defect brings on another if I take it too far.
+
+## Other rules
+- The valve is `suspect` after a shot whose cushion is more than 1 mm short, and `leaking` after three in a row. That alarm stays until the valve is replaced, and doesn't stop the press.
+- A damaged valve leaks more with each shot, for 50 shots. A sound one doesn't leak or wear.
+- Held changes take effect as the cycle ends, whether or not another is queued. If one setting is given twice, the later value wins.
+- A change that leaves a zone more than 10 °C from its setting, either way, starts the soak again. A run pauses between cycles, and goes on by itself.
+- `run` is refused while the heaters are off. `heat off` and `valve replace` are refused while a cycle is under way or queued.
+- A run goes on if the technician who ordered it disconnects.
+- `wait` holds back its connection's later commands, so stop a long run from another connection. A client that falls more than 100 shots behind is sent `skipped shots=N`.
+- The press has no random variation. Melt that sits in a hot barrel spoils, within hours at the standard heat, and further shots flush it out.
+- Blank lines are ignored. A connection is closed if it sends an unknown command before any valid one, sends a line of over 1024 bytes, or is silent for 30 minutes.
