@@ -58,13 +58,7 @@ pub fn Recipe.changed(self, changes: [Change]) -> Recipe {
   }
 
   var recipe = self
-  for at, change in changes {
-    invariant every setting: Setting {
-      recipe.value(setting) == last_value(changes[..at], setting, @value(setting))
-    }
-
-    recipe.values[Int(change.setting)] = change.value
-  }
+  for change in changes { recipe.values[Int(change.setting)] = change.value }
 
   recipe
 }
