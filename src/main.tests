@@ -158,6 +158,19 @@ test "technicians who act at once lose none of each other's changes or orders" w
   })
 }
 
+test "when a run races with switching the heaters off, exactly one is refused" with scenarios {
+  with_server(() => {
+    _ = send("ann", "heat on")
+    lines = ["run", "heat off"]
+    replies = simulate(only: [], () => tasks.map_index(2, at => send("client-{at}", lines[at])))
+    expect replies.count(answer => answer.starts_with("ok")) == 1
+    expect replies.count(answer => answer.starts_with("error")) == 1
+
+    status = send("ann", "status")
+    expect status.contains("heat=on") == status.contains("queued=1")
+  })
+}
+
 test "one technician's stop ends another's wait" with scenarios {
   with_server(() => {
     _ = send("ann", "heat on\nrun 5\nwait")
