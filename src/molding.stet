@@ -67,7 +67,8 @@ fn Molding.pack(edit self, recipe: Recipe) {
 }
 
 // Moves the screw for one step, as fast as both limits allow. A screw that has reached the end of
-// the barrel can't move, and so can't keep up the pressure.
+// the barrel can't go on, and so can't keep up the pressure. But cups whose pressure is above its
+// limit can push it back.
 fn Molding.push(edit self, max_speed: F64, max_pressure: F64) {
   seconds = step.float_seconds()
   conductance = @leak + @parts.sum(part => part.conductance())
@@ -77,7 +78,7 @@ fn Molding.push(edit self, max_speed: F64, max_pressure: F64) {
 
   @pressure = if stroke < stroke_at_max_pressure {
     (stroke * screw_area / seconds + pushback) / conductance
-  } else if @position > 0.0 {
+  } else if @position > 0.0 or stroke < 0.0 {
     max_pressure
   } else {
     0.0

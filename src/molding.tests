@@ -2,12 +2,22 @@ import ./helpers { Dials, recipe_with }
 
 fn molded(written: Str) -> Molding { Molding(recipe_with(written), Mold(38.0), 230.0) }
 
-test "all of the charge ends up in the cups or in the cushion" (dials: Dials) {
-  recipe = dials.recipe()
+fn expect_no_melt_lost(recipe: Recipe) {
   molding = Molding(recipe, Mold(recipe.number(:coolant_temp)), recipe.number(:front_temp))
   stroke = molding.weight() / 0.74 / 1.59
   expect (stroke + molding.cushion() - recipe.number(:shot_size)).abs() < 1e-6
   expect molding.cushion() >= 0.0
+}
+
+test "all of the charge ends up in the cups or in the cushion" (dials: Dials) {
+  expect_no_melt_lost(dials.recipe())
+}
+
+// Generated settings seldom make the screw touch bottom in a mold that is only just full.
+test "no melt is lost when the cups push a screw back off the end of the barrel" {
+  pressure = each(0, 400, 800, 1000)
+  written = "shot_size={each(55..=68)} transfer=0 hold_pressure={pressure}"
+  expect_no_melt_lost(recipe_with("{written} front_temp={each(235, 300)}"))
 }
 
 test "the nozzle's pressure stays within its limits" (dials: Dials) {

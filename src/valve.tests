@@ -55,6 +55,17 @@ test "a cushion that the technician shrinks isn't blamed on the valve" {
   expect press.reports.all(report => report.diagnosis is :sound)
 }
 
+test "a screw that touches bottom and is pushed back isn't blamed on the valve" {
+  var press = soaked_press(
+    each(
+      "shot_size=62 transfer=0 hold_pressure=1000 front_temp=280",
+      "shot_size=61 transfer=0 hold_pressure=800 front_temp=300",
+    )
+  )
+  run_out(edit press, 5)
+  expect press.reports.all(report => report.diagnosis is :sound)
+}
+
 test "no settings make a sound valve suspect" (adjustments: [Dials; 3]) {
   var press = soaked_press("")
   for dials in adjustments {
