@@ -53,19 +53,22 @@ fn has_defect(defect: Defect, part: Part, melt: Melt, recipe: Recipe) -> Bool {
   clamp_force = recipe.number(:clamp_force)
   match defect {
     :short => part.filled < 1.0
-    :flash => opening_force(part) > clamp_force / F64(cavity_count) * part.cavity.seal
+    :flash => clamp_needed(part, melt) > clamp_force / F64(cavity_count) * part.cavity.seal
     :crack => part.packing() > cracking_limit(part.temperature)
     :burn => part.venting_rate > vent_capacity(clamp_force) * part.cavity.vent
     :streak => melt.degraded > 0.1
     :unmelt => melt.unmelted > 1.0
     :warp => part.temperature > 75.0
     :sink => part.packing() < 1.11
-    :flow_mark => part.front_temperature < 190.0
+    :flow_mark => part.front_temperature - melt.cold_spots < 190.0
   }
 }
 
-// In kN.
-fn opening_force(part: Part) -> F64 { part.peak_pressure * projected_area / 100.0 }
+// How many kN keep a perfect seal from flashing. Thin melt gets through a narrower gap.
+fn clamp_needed(part: Part, melt: Melt) -> F64 {
+  opening_force = part.peak_pressure * projected_area / 100.0
+  opening_force * (1.0 + melt.thinning)
+}
 
 // How many cm³ of air a perfect vent passes in a second. A hard clamp squeezes it shut.
 fn vent_capacity(clamp_force: F64) -> F64 { 52.0 - 0.012 * clamp_force }

@@ -35,3 +35,19 @@ test "each remedy cures its defect, and brings on another if it's taken too far"
   expect rejects("{others} {setting.name}={cured}").is_empty()
   expect rejects("{others} {setting.name}={overdone}").has(risk)
 }
+
+// Each row has settings that spoil cups, the setting that cures them, and the end of its range.
+test "an adjustment to the barrel or the screw cures one defect, and at its end brings on another" {
+  (faulty, defect, setting, cured, end, risk) = each(
+    ("back_pressure=0", Defect.unmelt, "back_pressure", 80, 250, Defect.flash),
+    ("back_pressure=0", Defect.unmelt, "screw_speed", 100, 30, Defect.flow_mark),
+    ("back_pressure=0", Defect.unmelt, "rear_temp", 250, 300, Defect.streak),
+    ("inject_speed=45", Defect.flow_mark, "middle_temp", 260, 300, Defect.streak),
+    ("inject_speed=45", Defect.flow_mark, "front_temp", 260, 300, Defect.streak),
+    ("rear_temp=300", Defect.streak, "rear_temp", 210, 180, Defect.unmelt),
+  )
+
+  expect rejects(faulty).has(defect)
+  expect rejects("{faulty} {setting}={cured}").is_empty()
+  expect rejects("{faulty} {setting}={end}").has(risk)
+}

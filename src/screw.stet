@@ -9,9 +9,19 @@ const melt_time_constant = 40.0    // how slowly the melt follows the barrel's h
 const stroke_per_revolution = 9.0  // mm, with no back pressure
 const stalling_pressure = 400.0    // the back pressure at which the screw would deliver nothing
 
-// `degraded` is the share of the melt that heat has spoiled. `unmelted` is the percentage of the
-// latest charge that is still solid.
-pub data Melt { temperature: F64, degraded: F64 = 0.0, unmelted: F64 = 0.0 }
+const wall_film_lag = 25.0  // how many degrees cooler than a zone the melt on its wall stays
+const coolest_melting_zone = 200.0  // A cooler zone lets pellets through, however they're kneaded.
+const gentle_back_pressure = 120.0  // More than this breaks up the plastic's molecules.
+const slowest_mixing_rpm = 60.0
+
+// The last three describe the latest charge.
+pub data Melt {
+  temperature: F64,
+  degraded: F64 = 0.0,    // the share that heat has spoiled
+  unmelted: F64 = 0.0,    // the percentage that is still solid
+  thinning: F64 = 0.0,    // how much kneading has thinned it, where 1 is twice as runny
+  cold_spots: F64 = 0.0,  // how many degrees colder than the rest its unmixed parts are
+}
 
 pub type Screw {
   pub readonly position: F64 = 0.0,  // how many mm of melt are in front of it
@@ -24,10 +34,13 @@ pub fn Screw.new(temperature: F64) -> Screw { Screw { melt: Melt { temperature }
 
 pub fn Screw.is_charged(self, recipe: Recipe) -> Bool { @position >= recipe.number(:shot_size) }
 
-// Leaves the melt in the barrel's heat for one tick. It spoils twice as fast for each 4 degrees.
+// Leaves the melt in the barrel's heat for one tick. It spoils twice as fast for each 4 degrees,
+// and one hot zone is enough, since all of it passes that zone's wall.
 pub fn Screw.dwell(edit self, barrel: Barrel) {
   @melt.temperature = approach(@melt.temperature, wall_heat(barrel), melt_time_constant, tick)
-  life = 200_000.0 / F64(2.0).pow((@melt.temperature - 230.0) / 4.0)
+  var hottest = @melt.temperature
+  for zone in Zone.all { hottest = max(hottest, barrel.celsius(zone) - wall_film_lag) }
+  life = 200_000.0 / F64(2.0).pow((hottest - 230.0) / 4.0)
   @melt.degraded = approach(@melt.degraded, 1.0, life, tick)
 }
 
@@ -51,6 +64,8 @@ pub fn Screw.turn(edit self, recipe: Recipe, barrel: Barrel) {
   @melt.temperature += (fresh_temperature - @melt.temperature) * fresh_share
   @melt.degraded *= 1.0 - fresh_share
   @melt.unmelted = unmelted(rpm, back_pressure, barrel)
+  @melt.thinning = max(back_pressure - gentle_back_pressure, 0.0) / 130.0
+  @melt.cold_spots = max(slowest_mixing_rpm - rpm, 0.0)
 }
 
 // Leaves the screw where an injection ended.
@@ -63,6 +78,8 @@ fn wall_heat(barrel: Barrel) -> F64 {
 
 // Pellets survive if they're hurried through cool zones with little pressure to knead them.
 fn unmelted(rpm: F64, back_pressure: F64, barrel: Barrel) -> F64 {
-  melting_heat = (barrel.celsius(:rear) + barrel.celsius(:middle)) / 2.0
-  rpm / (1.9 * back_pressure + 120.0) * ((217.5 - melting_heat) / 50.0).exp()
+  (rear, middle) = (barrel.celsius(:rear), barrel.celsius(:middle))
+  melting_heat = (rear + middle) / 2.0
+  hurried = rpm / (1.9 * back_pressure + 120.0) * ((217.5 - melting_heat) / 50.0).exp()
+  hurried + 0.05 * max(coolest_melting_zone - min(rear, middle), 0.0)
 }
