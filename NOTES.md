@@ -24,4 +24,5 @@
 - `wait` holds back its connection's later commands, so stop a long run from another connection. A client that falls more than 100 shots behind is sent `skipped shots=N`.
 - The press has no random variation. Melt that sits in a hot barrel spoils, within hours at the standard heat, and further shots flush it out. Any one zone near 300 °C spoils it during a run.
 - A rear or middle zone under 200 °C leaves more unmelted. Back pressure over 120 bar thins the melt, which then flashes sooner. A screw slower than 60 rpm leaves cold spots, which show as flow marks.
+- An injection pressure over 1500 bar jolts the mold toward flash, even if the nozzle never reaches it. Holding for long after the gates have frozen cracks the cups. Coolant under 12 °C makes the mold sweat, which leaves flow marks.
 - Blank lines are ignored. A connection is closed if it sends an unknown command before any valid one, sends a line of over 1024 bytes, or is silent for 30 minutes.

@@ -5,12 +5,15 @@ import ./recipe { Recipe }
 import ./screw { Melt }
 
 const projected_area = 45.0  // cm² of each cup, over which its pressure pries the mold open
+const max_gate_strain = 1500.0  // bar-seconds
+const smooth_inject_pressure = 1500.0  // With a higher limit, the ram jolts the mold at transfer.
+const dew_point = 12.0  // Colder coolant makes the mold sweat, and the damp chills the front.
 
 // A cup that has several of these is counted under the first, which is its main defect.
 pub table Defect | meaning: Str {
   short          | "the melt didn't reach the rim"
   flash          | "melt squeezed out between the halves of the mold"
-  crack          | "the cup gripped its core, and the ejector broke it"
+  crack          | "the cup gripped its core or was strained, and the ejector broke it"
   burn           | "trapped air scorched the rim"
   streak         | "the melt was spoiled by too much heat for too long"
   unmelt         | "solid bits of pellet are in the wall"
@@ -53,21 +56,29 @@ fn has_defect(defect: Defect, part: Part, melt: Melt, recipe: Recipe) -> Bool {
   clamp_force = recipe.number(:clamp_force)
   match defect {
     :short => part.filled < 1.0
-    :flash => clamp_needed(part, melt) > clamp_force / F64(cavity_count) * part.cavity.seal
-    :crack => part.packing() > cracking_limit(part.temperature)
+    :flash => clamp_needed(part, melt, recipe) > clamp_force / F64(cavity_count) * part.cavity.seal
+    :crack =>
+      part.packing() > cracking_limit(part.temperature) or part.gate_strain > max_gate_strain
     :burn => part.venting_rate > vent_capacity(clamp_force) * part.cavity.vent
     :streak => melt.degraded > 0.1
     :unmelt => melt.unmelted > 1.0
     :warp => part.temperature > 75.0
     :sink => part.packing() < 1.11
-    :flow_mark => part.front_temperature - melt.cold_spots < 190.0
+    :flow_mark => coldest_front(part, melt, recipe) < 190.0
   }
 }
 
 // How many kN keep a perfect seal from flashing. Thin melt gets through a narrower gap.
-fn clamp_needed(part: Part, melt: Melt) -> F64 {
+fn clamp_needed(part: Part, melt: Melt, recipe: Recipe) -> F64 {
   opening_force = part.peak_pressure * projected_area / 100.0
-  opening_force * (1.0 + melt.thinning)
+  jolt = 0.25 * max(recipe.number(:inject_pressure) - smooth_inject_pressure, 0.0)
+  opening_force * (1.0 + melt.thinning) + jolt
+}
+
+// The temperature of the coldest melt in the front, when that last moved.
+fn coldest_front(part: Part, melt: Melt, recipe: Recipe) -> F64 {
+  damp_chill = 6.0 * max(dew_point - recipe.number(:coolant_temp), 0.0)
+  part.front_temperature - melt.cold_spots - damp_chill
 }
 
 // How many cm³ of air a perfect vent passes in a second. A hard clamp squeezes it shut.

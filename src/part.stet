@@ -23,6 +23,7 @@ pub type Part {
   pub readonly front_temperature: F64,  // the temperature when the front last moved
   pub readonly venting_rate: F64 = 0.0,  // the fastest that air was driven to the vent, in cm³/s
   pub readonly peak_pressure: F64 = 0.0,
+  pub readonly gate_strain: F64 = 0.0,  // the nozzle's pressure on the frozen gate, in bar-seconds
 }
 
 pub fn Part.new(cavity: Cavity, steel_temperature: F64, melt_temperature: F64) -> Part {
@@ -65,6 +66,8 @@ pub fn Part.feed(edit self, nozzle_pressure: F64, time: Duration) {
   if added > 0.0 {
     @temperature += (@melt_temperature - @temperature) * added / @melt
   }
+
+  if @temperature <= freezing_temperature { @gate_strain += nozzle_pressure * time.float_seconds() }
 
   @cool(time)
 

@@ -37,7 +37,7 @@ test "each remedy cures its defect, and brings on another if it's taken too far"
 }
 
 // Each row has settings that spoil cups, the setting that cures them, and the end of its range.
-test "an adjustment to the barrel or the screw cures one defect, and at its end brings on another" {
+test "an adjustment cures one defect, and at the end of its range brings on another" {
   (faulty, defect, setting, cured, end, risk) = each(
     ("back_pressure=0", Defect.unmelt, "back_pressure", 80, 250, Defect.flash),
     ("back_pressure=0", Defect.unmelt, "screw_speed", 100, 30, Defect.flow_mark),
@@ -45,9 +45,17 @@ test "an adjustment to the barrel or the screw cures one defect, and at its end 
     ("inject_speed=45", Defect.flow_mark, "middle_temp", 260, 300, Defect.streak),
     ("inject_speed=45", Defect.flow_mark, "front_temp", 260, 300, Defect.streak),
     ("rear_temp=300", Defect.streak, "rear_temp", 210, 180, Defect.unmelt),
+    ("hold_time=0", Defect.short, "hold_time", 3, 10, Defect.crack),
+    ("coolant_temp=40", Defect.warp, "coolant_temp", 20, 5, Defect.flow_mark),
+    ("inject_pressure=200", Defect.short, "inject_pressure", 1400, 2000, Defect.flash),
   )
 
   expect rejects(faulty).has(defect)
   expect rejects("{faulty} {setting}={cured}").is_empty()
   expect rejects("{faulty} {setting}={end}").has(risk)
+}
+
+test "no setting makes six good cups at either end of its range" {
+  setting = each(Setting.all)
+  expect not rejects("{setting.name}={each(setting.low, setting.high)}").is_empty()
 }
