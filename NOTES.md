@@ -1,6 +1,7 @@
 # Notes
 
 ## Open questions
+- **Must rule 6 hold when settings make up for each other?** It holds from the standard recipe, and was tried from every recipe that one wrong setting spoils, in tenths of each range. It doesn't hold of every recipe, since one setting can cap or offset another, as on a real press. `inject_pressure=630` leaves faint flow marks, and `inject_speed=200` cures them for free, because the pressure limit keeps the ram far below that speed. `rear_temp=290.4` only just streaks, and `back_pressure=0` cures that for free. To rule out all such pairs, each end of each range would have to spoil cups by decree, whatever the melt does.
 - **Is there one press, or one for each technician?** There is one for each server. Everyone who can connect may operate it, and nothing is kept over a restart.
 - **When does the screw charge?** A real press charges the next shot while the last one cools, so a new shot size would reach the cups a cycle later than the other settings. The spec wants them to take effect together, so here each cycle begins with its own charge.
 - **What is "soaked"?** Every barrel zone has been within 10 °C of its setting for 5 minutes without a break, with the heaters on.
@@ -25,4 +26,5 @@
 - The press has no random variation. Melt that sits in a hot barrel spoils, within hours at the standard heat, and further shots flush it out. Any one zone near 300 °C spoils it during a run.
 - A rear or middle zone under 200 °C leaves more unmelted. Back pressure over 120 bar thins the melt, which then flashes sooner. A screw slower than 60 rpm leaves cold spots, which show as flow marks.
 - An injection pressure over 1500 bar jolts the mold toward flash, even if the nozzle never reaches it. Holding for long after the gates have frozen cracks the cups. Coolant under 12 °C makes the mold sweat, which leaves flow marks.
+- Cooling for over 15 s makes a cup crack more easily, even in a warm mold. A shot size over 80 mm weakens the hold pressure, by 4% for each mm. A very fast fill burns the cups even if it slows before the rim.
 - Blank lines are ignored. A connection is closed if it sends an unknown command before any valid one, sends a line of over 1024 bytes, or is silent for 30 minutes.

@@ -39,10 +39,13 @@ pub type Percent = Int where 0 <= it <= 100
 // Some settings, each turned part of the way across its range. Tests generate these.
 pub data Dials { turns: List<(Setting, Percent)> }
 
+pub fn part_way(setting: Setting, percent: Percent) -> Value {
+  setting.low + Value.units((setting.high - setting.low).units * percent / 100)
+}
+
 pub fn Dials.changes(self) -> List<Change> {
   @turns.map(((setting, percent)) => {
-    value = setting.low + Value.units((setting.high - setting.low).units * percent / 100)
-    Change.of(setting, value) else panic("the value is within the range")
+    Change.of(setting, part_way(setting, percent)) else panic("the value is within the range")
   })
 }
 

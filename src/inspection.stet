@@ -57,8 +57,7 @@ fn has_defect(defect: Defect, part: Part, melt: Melt, recipe: Recipe) -> Bool {
   match defect {
     :short => part.filled < 1.0
     :flash => clamp_needed(part, melt, recipe) > clamp_force / F64(cavity_count) * part.cavity.seal
-    :crack =>
-      part.packing() > cracking_limit(part.temperature) or part.gate_strain > max_gate_strain
+    :crack => part.packing() > cracking_limit(part, recipe) or part.gate_strain > max_gate_strain
     :burn => part.venting_rate > vent_capacity(clamp_force) * part.cavity.vent
     :streak => melt.degraded > 0.1
     :unmelt => melt.unmelted > 1.0
@@ -84,5 +83,9 @@ fn coldest_front(part: Part, melt: Melt, recipe: Recipe) -> F64 {
 // How many cm³ of air a perfect vent passes in a second. A hard clamp squeezes it shut.
 fn vent_capacity(clamp_force: F64) -> F64 { 52.0 - 0.012 * clamp_force }
 
-// The most packing that a cup can be ejected with. It shrinks tighter onto its core as it cools.
-fn cracking_limit(temperature: F64) -> F64 { 1.097 + 0.001 * temperature }
+// The most packing that a cup can be ejected with. It shrinks tighter onto its core as it cools,
+// and goes on shrinking if it's left there, however warm the mold is.
+fn cracking_limit(part: Part, recipe: Recipe) -> F64 {
+  overstay = max(recipe.number(:cool_time) - 15.0, 0.0)
+  1.097 + 0.001 * part.temperature - 0.001 * overstay
+}

@@ -13,6 +13,9 @@ const sample_interval = 50ms
 const max_fill_time = 5s    // A screw that can't reach the transfer position then packs anyway.
 const hydraulic_lag = 0.04  // the time constant of a change in speed or pressure, in seconds
 
+const firm_shot_size = 80.0  // A larger charge is spongy, and passes on less of the hold pressure.
+const hold_lost_per_mm = 0.04
+
 // A point on the pressure curve. `position` is the screw's, in mm, and the pressures are in bar.
 pub data Sample { time: Duration, position: F64, nozzle: F64, cavities: [F64; cavity_count] }
 
@@ -59,9 +62,11 @@ fn Molding.fill(edit self, recipe: Recipe) {
 }
 
 fn Molding.pack(edit self, recipe: Recipe) {
+  share_lost = hold_lost_per_mm * max(recipe.number(:shot_size) - firm_shot_size, 0.0)
+  hold_pressure = recipe.number(:hold_pressure) * (1.0 - share_lost)
   var pressure = @pressure
   while @time < @fill_time + recipe.hold_time() {
-    pressure = approach(pressure, recipe.number(:hold_pressure), hydraulic_lag, step)
+    pressure = approach(pressure, hold_pressure, hydraulic_lag, step)
     @push(recipe.number(:inject_speed), pressure)
   }
 }

@@ -12,6 +12,7 @@ const stiffness = 8000.0  // the pressure that a cavity would have with twice th
 const runner_resistance = 22.0  // bar for each cm³/s
 const wall_resistance = 26.0  // the same, along the whole of a wall that's 1 mm thick
 const venting_from = 0.85  // Once a cavity is this full, its air can leave only by the vent.
+const early_venting = 0.6  // Until then, this share of it does.
 
 pub type Part {
   pub readonly cavity: Cavity,
@@ -75,7 +76,8 @@ pub fn Part.feed(edit self, nozzle_pressure: F64, time: Duration) {
   if reached > @filled {
     @filled = reached
     @front_temperature = @temperature
-    if reached > venting_from { @venting_rate = max(@venting_rate, rate) }
+    vented_share = if reached > venting_from { 1.0 } else { early_venting }
+    @venting_rate = max(@venting_rate, rate * vented_share)
   }
 
   @peak_pressure = max(@peak_pressure, @pressure())

@@ -1,4 +1,4 @@
-import ./helpers { run_out, soaked_press }
+import ./helpers { part_way, run_out, soaked_press }
 
 // Other settings to start from, and then three values for the setting that cures the defect: one
 // that has the defect, one that cures it, and one that goes too far.
@@ -58,4 +58,32 @@ test "an adjustment cures one defect, and at the end of its range brings on anot
 test "no setting makes six good cups at either end of its range" {
   setting = each(Setting.all)
   expect not rejects("{setting.name}={each(setting.low, setting.high)}").is_empty()
+}
+
+// The setting at each tenth of its range, from low to high.
+fn tenths(setting: Setting) -> List<Text> {
+  List.filled_by(11, tenth => "{setting.name}={part_way(setting, 10 * tenth)}")
+}
+
+test "when one wrong setting spoils cups, none at the end of its range is a cure for free" {
+  set_time_limit(120s)
+  faulty = each(tenths(each(Setting.all)))
+  if rejects(faulty).is_empty() { return }
+
+  ends = Setting.all.flat_map(setting => {
+    [setting.low, setting.high].map(end => "{faulty} {setting.name}={end}")
+  })
+
+  expect ends.filter(written => rejects(written).is_empty()) == []
+}
+
+test "whichever setting caused a defect, a remedy that cures it has the risk that it warns of" {
+  set_time_limit(120s)
+  faulty = each(tenths(each(Setting.all)))
+  for defect in Set.of(rejects(faulty)) {
+    (direction, setting, risk) = for_defect(defect)
+    end = if direction is :raise { setting.high } else { setting.low }
+    expect rejects("{faulty} {setting.name}={end}").has(risk)
+      or not tenths(setting).any(cure => rejects("{faulty} {cure}").is_empty())
+  }
 }
