@@ -44,11 +44,30 @@ pub type Press {
       @recipe == old @recipe and @cycles_started == old @cycles_started
     }
   }
+  claim every method {
+    if old @stage is :between_cycles { @recipe == @next_recipe }
+  }
   claim every method except [set] { @next_recipe == old @next_recipe }
   claim if @stage is :between_cycles { @recipe == @next_recipe }
   claim if @stage is :molding(shot, _) { shot.recipe == @recipe }
   claim every zone: Zone {
     @barrel.target(zone) * 10 == @recipe.value(zone.setting).units * degree
+  }
+
+  // The shot is made from this press's melt, mold and valve, and is the one that gets reported.
+  claim every method {
+    if old @stage is not :molding(_, _) and @stage is :molding(shot, _) {
+      identical((shot.melt, shot.mold, shot.leak), (@screw.melt, @mold, (old @valve).leak()))
+    }
+  }
+  claim every method {
+    if old @stage is :molding(shot, _) {
+      if @stage is :between_cycles {
+        @reports.last() is some(report) and identical(report.shot, shot)
+      } else {
+        identical(@stage, old @stage)
+      }
+    }
   }
 
   // The screw turns only in a cycle, and the barrel is soaked throughout every cycle.
@@ -107,6 +126,9 @@ pub fn Press.report(self, number: Int?) -> read Report? {
 // Makes all of the changes now, or holds them until the cycle under way has ended.
 pub fn Press.set(edit self, changes: [Change]) {
   claim @next_recipe == (old @next_recipe).changed(changes)
+  claim if (old self).is_in_cycle() {
+    identical(self, Press { ..old self, next_recipe: @next_recipe })
+  }
 
   @next_recipe = @next_recipe.changed(changes)
   if @stage is :between_cycles {
@@ -192,4 +214,32 @@ fn Press.eject(edit self) {
   @stage = :between_cycles
   @recipe = @next_recipe
   @barrel.aim(@recipe)
+}
+
+fn Press.after_set(self, changes: [Change]) -> Press {
+  var press = self
+  press.set(changes)
+  press
+}
+
+fn Press.after_tick(self) -> Press {
+  var press = self
+  press.advance()
+  press
+}
+
+// No part of a cycle can tell that a change is waiting: not the screw, the heat or the timing. So
+// a change has the same effect whether it comes before a tick of the cycle or after it.
+pub proof fn held_changes_leave_the_cycle_alone(press: Press, changes: [Change]) {
+  require press.is_in_cycle()
+
+  spec changed = press.after_set(changes).after_tick()
+  spec untouched = press.after_tick()
+  claim if untouched.is_in_cycle() { identical(changed, untouched.after_set(changes)) }
+
+  // Even on its last tick, when the change comes into force.
+  claim identical(
+    (changed.stage, changed.screw, changed.mold, changed.reports, changed.tally),
+    (untouched.stage, untouched.screw, untouched.mold, untouched.reports, untouched.tally),
+  )
 }

@@ -9,16 +9,24 @@ import ./valve
 pub type Shot {
   pub readonly recipe: Recipe,
   pub readonly melt: Melt,
+  pub readonly mold: Mold,  // as it was before the melt came in
+  pub readonly leak: F64,
   pub readonly molding: Molding,
   pub readonly cups: [Cup; cavity_count],
 }
+  // The recipe isn't just a label: the shot was molded with it, and each cup judged by it.
+  claim identical(@molding, Molding(@recipe, @mold, @melt.temperature, @leak))
+  claim every cavity: Cavity {
+    identical(@cups[Int(cavity)], inspection.inspect(@molding.parts[Int(cavity)], @melt, @recipe))
+  }
 
 pub fn Shot.new(recipe: Recipe, mold: Mold, melt: Melt, leak: F64 = 0.0) -> Shot {
   claim result.recipe == recipe
+  claim identical((result.mold, result.melt, result.leak), (mold, melt, leak))
 
   molding = Molding(recipe, mold, melt.temperature, leak)
   cups = per_cavity(cavity => inspection.inspect(molding.parts[Int(cavity)], melt, recipe))
-  Shot { recipe, melt, molding, cups }
+  Shot { recipe, melt, mold, leak, molding, cups }
 }
 
 pub fn Shot.time_in_mold(self) -> Duration {
