@@ -3,7 +3,7 @@
 // cavities draw on one nozzle, so each takes what its own resistance allows.
 import ./lag { approach }
 import ./mold { Mold, cavity_count, per_cavity }
-import ./part { Part }
+import ./part { Part, melt_density }
 import ./recipe { Recipe }
 
 pub const screw_area = 1.59  // cm³ of melt for each mm of stroke
@@ -13,6 +13,7 @@ const sample_interval = 50ms
 const max_fill_time = 5s    // A screw that can't reach the transfer position then packs anyway.
 const hydraulic_lag = 0.04  // the time constant of a change in speed or pressure, in seconds
 
+const rounding_error = 1e-9  // A screw that's within this many mm of the end has reached it.
 const firm_shot_size = 80.0  // A larger charge is spongy, and passes on less of the hold pressure.
 const hold_lost_per_mm = 0.04
 
@@ -24,18 +25,23 @@ pub type Molding {
   pub readonly curve: List<Sample> = [],
   pub readonly fill_time: Duration = 0s,
   pub readonly peak_pressure: F64 = 0.0,
+  shot_size: F64,
   leak: F64,
+  leaked: F64 = 0.0,  // how many mm of the charge have slipped back past the valve
   time: Duration = 0s,
-  position: F64,
   pressure: F64 = 0.0,
 }
+  claim if @leak == 0.0 { identical(@leaked, 0.0) }
+  claim every method { identical((@shot_size, @leak), old (@shot_size, @leak)) }
 
 // `leak` is how many cm³/s slip back past the screw's valve for each bar.
 pub fn Molding.new(recipe: Recipe, mold: Mold, melt_temperature: F64, leak: F64 = 0.0) -> Molding {
+  claim identical((result.shot_size, result.leak), (recipe.number(:shot_size), leak))
+
   var molding = Molding {
     parts: per_cavity(cavity => Part(cavity, mold.temperature(cavity), melt_temperature)),
+    shot_size: recipe.number(:shot_size),
     leak,
-    position: recipe.number(:shot_size),
   }
 
   molding.take_sample()
@@ -45,15 +51,19 @@ pub fn Molding.new(recipe: Recipe, mold: Mold, melt_temperature: F64, leak: F64 
   molding
 }
 
-// The reserve of melt that is left in front of the screw, in mm.
-pub fn Molding.cushion(self) -> F64 { @position }
+// How many mm of melt are in front of the screw, which at the end is the reserve that's left. It's
+// whatever hasn't gone into the cups or past the valve, so no slip in the flow can lose melt.
+pub fn Molding.cushion(self) -> F64 {
+  left = @shot_size - @weight() / melt_density / screw_area - @leaked
+  if left < rounding_error { 0.0 } else { left }
+}
 
 // What the whole shot weighs, in grams.
 pub fn Molding.weight(self) -> F64 { @parts.sum(part => part.weight()) }
 
 fn Molding.fill(edit self, recipe: Recipe) {
   var speed = 0.0
-  while @position > recipe.number(:transfer) and @time < max_fill_time {
+  while @cushion() > recipe.number(:transfer) and @time < max_fill_time {
     speed = approach(speed, recipe.number(:inject_speed), hydraulic_lag, step)
     @push(speed, recipe.number(:inject_pressure))
   }
@@ -75,21 +85,26 @@ fn Molding.pack(edit self, recipe: Recipe) {
 // the barrel can't go on, and so can't keep up the pressure. But cups whose pressure is above its
 // limit can push it back.
 fn Molding.push(edit self, max_speed: F64, max_pressure: F64) {
-  seconds = step.float_seconds()
-  conductance = @leak + @parts.sum(part => part.conductance())
-  pushback = @parts.sum(part => part.conductance() * part.pressure())
+  (seconds, position) = (step.float_seconds(), @cushion())
+  var conductance = @leak, pushback = 0.0
+  for part in @parts {
+    gate = part.conductance()
+    conductance += gate
+    pushback += gate * part.pressure()
+  }
+
   stroke_at_max_pressure = (conductance * max_pressure - pushback) * seconds / screw_area
-  stroke = min(min(max_speed * seconds, @position), stroke_at_max_pressure)
+  stroke = min(min(max_speed * seconds, position), stroke_at_max_pressure)
 
   @pressure = if stroke < stroke_at_max_pressure {
     (stroke * screw_area / seconds + pushback) / conductance
-  } else if @position > 0.0 or stroke < 0.0 {
+  } else if position > 0.0 or stroke < 0.0 {
     max_pressure
   } else {
     0.0
   }
 
-  @position -= stroke
+  if @leak > 0.0 { @leaked += @leak * @pressure * seconds / screw_area }
   for edit part in @parts { part.feed(@pressure, step) }
 
   @time += step
@@ -99,5 +114,5 @@ fn Molding.push(edit self, max_speed: F64, max_pressure: F64) {
 
 fn Molding.take_sample(edit self) {
   cavities = per_cavity(cavity => @parts[Int(cavity)].pressure())
-  @curve.push(Sample { time: @time, position: @position, nozzle: @pressure, cavities })
+  @curve.push(Sample { time: @time, position: @cushion(), nozzle: @pressure, cavities })
 }

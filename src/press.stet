@@ -88,6 +88,14 @@ pub type Press {
     }
   }
 
+  // A valve that nobody has damaged is never blamed, whatever the settings.
+  claim every method except [damage_valve] {
+    if @valve.is_damaged() { (old @valve).is_damaged() }
+  }
+  claim if not @valve.is_damaged() {
+    @monitor.diagnosis() is :sound and if @stage is :molding(shot, _) { shot.leak == 0.0 }
+  }
+
 pub fn Press.new() -> Press {
   recipe = Recipe.standard()
   room = F64(room_temperature / degree)

@@ -20,6 +20,9 @@ pub type Shot {
     identical(@cups[Int(cavity)], inspection.inspect(@molding.parts[Int(cavity)], @melt, @recipe))
   }
 
+  // Without a leak, the cups' weight explains the cushion.
+  claim if @leak == 0.0 { not (@cushion_shortfall() > 0.001) }
+
 pub fn Shot.new(recipe: Recipe, mold: Mold, melt: Melt, leak: F64 = 0.0) -> Shot {
   claim result.recipe == recipe
   claim identical((result.mold, result.melt, result.leak), (mold, melt, leak))

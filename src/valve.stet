@@ -13,6 +13,8 @@ pub type Valve { wear: Int = 0 }
 
 pub fn Valve.new() -> Valve { Valve {} }
 
+pub fn Valve.is_damaged(self) -> Bool { @wear != 0 }
+
 pub fn Valve.damage(edit self) { @wear = max(@wear, 1) }
 
 pub fn Valve.endure_shot(edit self) {
