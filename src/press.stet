@@ -96,7 +96,19 @@ pub type Press {
     @monitor.diagnosis() is :sound and if @stage is :molding(shot, _) { shot.leak == 0.0 }
   }
 
+  // The monitor sees every shot, and only a new valve clears what it has seen.
+  claim every method except [replace_valve] {
+    if old @stage is :molding(shot, _) and @stage is :between_cycles {
+      @monitor == (old @monitor).after_shot(shot.cushion_shortfall())
+        and @reports.last()?.diagnosis == @monitor.diagnosis()
+    } else {
+      @monitor == old @monitor
+    }
+  }
+
 pub fn Press.new() -> Press {
+  claim not result.valve.is_damaged()
+
   recipe = Recipe.standard()
   room = F64(room_temperature / degree)
   Press {
@@ -163,6 +175,9 @@ pub fn Press.stop(edit self) { @queued = 0 }
 pub fn Press.damage_valve(edit self) { @valve.damage() }
 
 pub fn Press.replace_valve(edit self) fails Refusal {
+  claim fails == (old self).is_running()
+  claim if fails { identical(self, old self) } else { not @valve.is_damaged() }
+
   if @is_running() { fail Refusal.running }
   @valve = Valve()
   @monitor = Monitor()

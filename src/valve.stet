@@ -49,3 +49,21 @@ pub fn Monitor.observe(edit self, shortfall: F64) {
   if @diagnosis() is :leaking { return }
   @low_shots_in_a_row = if shortfall > shortfall_allowed { @low_shots_in_a_row + 1 } else { 0 }
 }
+
+pub fn Monitor.after_shot(self, shortfall: F64) -> Monitor {
+  var monitor = self
+  monitor.observe(shortfall)
+  monitor
+}
+
+// Three shots in a row that are over 1 mm short raise the alarm, whatever came before them.
+pub proof fn three_low_shots_raise_the_alarm(
+  monitor: Monitor,
+  first: F64,
+  second: F64,
+  third: F64,
+) {
+  require first > 1.0, second > 1.0, third > 1.0
+  claim monitor.after_shot(first).diagnosis() is not :sound
+  claim monitor.after_shot(first).after_shot(second).after_shot(third).diagnosis() is :leaking
+}

@@ -44,6 +44,27 @@ test "a leak is recognized with any one setting at either end of its range" {
   expect press.monitor.diagnosis() is :leaking
 }
 
+test "a leak is recognized under any settings that fill the mold" (dials: Dials) {
+  var press = soaked_press("")
+  press.set(dials.changes())
+  run_out(edit press, 1)
+  if press.reports[0].shot.cups.all(cup => cup.verdict == :reject(:short)) { return }
+
+  press.damage_valve()
+  run_out(edit press, 30)
+  expect press.monitor.diagnosis() is :leaking
+}
+
+// The less pressure and time that a fill takes, the less can leak.
+test "a leak is recognized even on the easiest fill" {
+  hot = "rear_temp=300 middle_temp=300 front_temp=300 coolant_temp=80"
+  fill = "inject_speed={each(20, 200)} inject_pressure={each(200, 2000)}"
+  var press = soaked_press("{hot} {fill} hold_time=0")
+  press.damage_valve()
+  run_out(edit press, 30)
+  expect press.monitor.diagnosis() is :leaking
+}
+
 test "a cushion that the technician shrinks isn't blamed on the valve" {
   var press = soaked_press("")
   for turn in 0..12 {
