@@ -43,6 +43,13 @@ pub table Verb | usage: Str             | purpose: Str {
 }
 
 pub fn parse(line: Str) -> Command fails BadCommand {
+  // A `set` is accepted whole or not at all: it has a change for every one of its words.
+  claim if succeeds and result is :set(changes) {
+    spec written = line.words().list()
+    changes.size == written.size - 1
+      and every at in 0..changes.size { parse_change(written[at + 1]) == changes[at] }
+  }
+
   words = line.words().list()
   [first, ..] = words else fail BadCommand.unknown_command
   verb = Verb.from_name(first) else fail BadCommand.unknown_command

@@ -1,6 +1,8 @@
 // These tests run the real main on a simulated network and clock.
 import tasks
-import server/scenarios { checkpoint, send_sigterm, wait, write_bytes, write_bytes_until }
+import server/scenarios { checkpoint, close, send_sigterm, wait, write_bytes, write_bytes_until }
+import ./helpers { Dials }
+import ./recipe { Setting }
 import ./reply
 
 fn with_server(scenario: fn()) {
@@ -53,6 +55,72 @@ test "a set with one bad value changes nothing" with scenarios {
     expect send("ann", "set hold_time=3 cool_time=61")
       == "error bad_value: cool_time takes 0..60 s, in steps of 0.1\n"
     expect send("ann", "settings") == before
+  })
+}
+
+// Each way for one word to spoil a `set`.
+table Slip     | word: Str          | code: Str {
+  too_high     | "cool_time=60.1"   | "bad_value"
+  too_low      | "front_temp=179.9" | "bad_value"
+  too_fine     | "hold_time=2.55"   | "bad_value"
+  not_a_number | "transfer=soon"    | "bad_value"
+  no_value     | "transfer="        | "bad_value"
+  no_sign      | "transfer"         | "usage"
+  no_such_name | "color=3"          | "unknown_setting"
+}
+
+test "no refused set changes anything, on an idle press or in a cycle" with scenarios {
+  with_soaked_press(() => {
+    is_in_cycle = each(false, true)
+    if is_in_cycle {
+      _ = send("ann", "set cool_time=60 screw_speed=30\nrun")  // This cycle outlasts the test.
+      expect send("ann", "set cool_time=8") == "ok effective=next_cycle\n"
+    }
+
+    before = send("bob", "settings")
+    for slip in Slip.all {
+      for at in 0..=2 {
+        var words: List<Text> = ["hold_time=3", "rear_temp=290"]
+        words.insert(at, slip.word)
+        expect send("ann", "set {words.join(" ")}").starts_with("error {slip.code}:")
+        expect send("bob", "settings") == before
+      }
+    }
+
+    expect send("cy", "set rear_temp=290".pad_end(1025)).starts_with("error too_long:")
+    _ = write_bytes("di", "set rear_temp=290 hold_pressure=45", 100ms)  // It never ends its line.
+    close("di")
+    expect send("bob", "settings") == before
+    expect send("bob", "status").contains(" soak_left=0.0\n")
+    expect send("bob", "status").contains("phase=idle") != is_in_cycle
+  })
+}
+
+data Attempt { dials: Dials, slip: Slip?, slip_at: u8 }
+type Attempts = List<Attempt> where it.size <= 6
+
+test "the settings are those of the sets that were accepted" (attempts: Attempts) with scenarios {
+  with_server(() => {
+    var model = Map.of(Setting.all, setting => (setting, setting.standard))
+    for attempt in attempts {
+      asked = attempt.dials.changes().first_items(40)  // More wouldn't fit on a line.
+      var words = asked.map(change => "{change.setting.name}={change.value}")
+      if attempt.slip is some(slip) {
+        words.insert(Int(attempt.slip_at) % (words.size + 1), slip.word)
+      }
+
+      is_valid = attempt.slip is none and not asked.is_empty()
+      expect send("ann", "set {words.join(" ")}")
+        .starts_with(if is_valid { "ok " } else { "error " })
+      if is_valid {
+        for change in asked { model[change.setting] = change.value }
+      }
+
+      listed = send("bob", "settings")
+      for setting, value in model {
+        expect listed.contains("setting {setting.name}={value.text().without_trailing_zeros()} ")
+      }
+    }
   })
 }
 

@@ -158,12 +158,18 @@ pub fn Press.set(edit self, changes: [Change]) {
 }
 
 pub fn Press.switch_heaters(edit self, is_on: Bool) fails Refusal {
+  claim fails == (not is_on and (old self).is_running())
+  claim if fails { identical(self, old self) }
+
   if not is_on and @is_running() { fail Refusal.running }
   @barrel.switch_heaters(is_on)
 }
 
 // Adds cycles to the queue. They start once the barrel has soaked.
 pub fn Press.run(edit self, cycles: Order) fails Refusal {
+  claim fails == not old @barrel.is_heating
+  claim if fails { identical(self, old self) } else { @queued == old @queued + cycles }
+
   if not @barrel.is_heating { fail Refusal.heaters_off }
   @queued += cycles
 }

@@ -5,6 +5,7 @@ import tasks
 import server/listener
 import ./command { Command }
 import ./floor { Floor }
+import ./press { Press }
 import ./reply
 
 const max_line_size = 1024  // A `set` of every setting takes about a quarter of this.
@@ -19,6 +20,14 @@ pub const options: listener.Options = listener.Options {
 }
 
 pub fn handle_connection(edit connection: listener.Connection) {
+  // A line that's refused never reaches the press, and one that's accepted is carried out as read.
+  claim never uses Floor except [carry_out]
+  claim before command.parse(line) {
+    last listener.Connection.read_line returned bytes and line == bytes.utf8_lossy()
+  }
+
+  claim before carry_out(_, request) { last command.parse returned parsed and parsed == request }
+
   connection.send(reply.greeting)
   var has_sent_command = false
   loop {
@@ -43,6 +52,8 @@ pub fn handle_connection(edit connection: listener.Connection) {
 
 // Returns the reply, or for `wait` the end of it.
 fn carry_out(edit connection: listener.Connection, request: Command) -> Text {
+  claim before Press.set(_, changes) { request is :set(asked) and asked == changes }
+
   match request {
     :set(changes) => shared_state.change(Floor, (press, _) => {
       press.set(changes)
