@@ -32,7 +32,7 @@ pub type Barrel {
   // Any moment away from temperature starts the soak again, and only time adds to it.
   claim if @soaked_for > 0s {
     @is_heating and every zone: Zone {
-      -soak_band <= @temperatures[Int(zone)] - @targets[Int(zone)] <= soak_band
+      -10 * degree <= @temperatures[Int(zone)] - @targets[Int(zone)] <= 10 * degree
     }
   }
   claim every method except [advance] { @soaked_for <= old @soaked_for }
@@ -66,6 +66,8 @@ pub fn Barrel.aim(edit self, recipe: Recipe) {
 // Lets one tick pass.
 pub fn Barrel.advance(edit self) {
   claim @soaked_for <= old @soaked_for + tick
+  claim if (old self).is_soaked() { @is_soaked() }
+  claim @targets == old @targets
 
   was_in_band = is_in_band(@temperatures, @targets)
   for zone in Zone.all {

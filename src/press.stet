@@ -77,6 +77,10 @@ pub type Press {
 
   claim if @stage is not :between_cycles { @barrel.is_soaked() }
   claim every method { @barrel.soaked_for <= old @barrel.soaked_for + tick }
+  claim every method {
+    if @barrel.soaked_for > old @barrel.soaked_for { @clock == old @clock + tick }
+  }
+  claim every method except [advance, pass_time] { @barrel.soaked_for <= old @barrel.soaked_for }
 
   // Each cycle is counted once, when it ends, with the cups that were in the mold.
   claim @cycles_started == @tally.shots + if @stage is :between_cycles { 0 } else { 1 }
@@ -191,8 +195,14 @@ pub fn Press.replace_valve(edit self) fails Refusal {
 
 // Lets one tick pass.
 pub fn Press.advance(edit self) {
-  @pass_heat()
-  @clock += tick
+  // The interlock delays nothing else: an ordered cycle starts once the barrel has soaked.
+  claim if old @stage is :between_cycles {
+    @is_in_cycle() == (old @queued > 0 and @barrel.soaked_for >= 5m)
+  }
+
+  claim @queued + @cycles_started == old @queued + old @cycles_started
+
+  @pass_time()
   match @stage {
     :between_cycles => if @queued > 0 and @barrel.is_soaked() { @start_cycle() }
     :charging => @charge()
@@ -200,7 +210,8 @@ pub fn Press.advance(edit self) {
   }
 }
 
-fn Press.pass_heat(edit self) {
+fn Press.pass_time(edit self) {
+  @clock += tick
   @barrel.advance()
   @screw.dwell(@barrel)
   @mold.circulate(@recipe.number(:coolant_temp), tick)
