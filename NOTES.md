@@ -1,7 +1,7 @@
 # Notes
 
 ## Open questions
-- **Must rule 6 hold when settings make up for each other?** It holds from the standard recipe, and was tried from every recipe that one wrong setting spoils, in tenths of each range. It doesn't hold of every recipe, since one setting can cap or offset another, as on a real press. `inject_pressure=630` leaves faint flow marks, and `inject_speed=200` cures them for free, because the pressure limit keeps the ram far below that speed. `rear_temp=290.4` only just streaks, and `back_pressure=0` cures that for free. To rule out all such pairs, each end of each range would have to spoil cups by decree, whatever the melt does.
+- **Must rule 6 hold when settings make up for each other?** Each setting has a cost at both ends of its range. But one setting can cap or offset another, as on a real press. `inject_pressure=630` leaves faint flow marks, and `inject_speed=200` cures them for free, because the pressure limit keeps the ram far below that speed. `rear_temp=290.4` only just streaks, and `back_pressure=0` cures that for free. To rule out all such pairs, each end of each range would have to spoil cups by decree, whatever the melt does, and I haven't done that.
 - **Is there one press, or one for each technician?** There is one for each server. Everyone who can connect may operate it, and nothing is kept over a restart.
 - **When does the screw charge?** A real press charges the next shot while the last one cools, so a new shot size would reach the cups a cycle later than the other settings. The spec wants them to take effect together, so here each cycle begins with its own charge.
 - **What is "soaked"?** Every barrel zone has been within 10 °C of its setting for 5 minutes without a break, with the heaters on.
