@@ -35,6 +35,17 @@ test "the pressure climbs while the mold fills, and then settles at the hold pre
   expect molding.curve[molding.curve.size - 1].nozzle.round() == 400.0
 }
 
+test "the curve shows the pressure that builds in the last moments of a fill" {
+  molding = molded("transfer=14 hold_time=0")
+  shown = molding.curve.map(sample => sample.cavities[1]).max()
+  expect shown == molding.parts[1].peak_pressure
+}
+
+test "the curve shows the nozzle's peak at transfer, which falls between two samples" {
+  molding = molded("inject_speed=100 inject_pressure=2000 transfer=12")
+  expect molding.curve.map(sample => sample.nozzle).max() == molding.peak_pressure
+}
+
 test "a starved shot leaves the cavity with the longest runner emptiest" {
   molding = molded("transfer=30 hold_time=0")
   expect molding.parts.all(part => part.filled < 1.0)
