@@ -35,6 +35,25 @@ test "the pressure climbs while the mold fills, and then settles at the hold pre
   expect molding.curve[molding.curve.size - 1].nozzle.round() == 400.0
 }
 
+test "the curve covers the whole shot, and has every peak that the shot reports" (
+  dials: Dials,
+  is_leaking: Bool,
+) {
+  recipe = dials.recipe()
+  mold = Mold(recipe.number(:coolant_temp))
+  molding = Molding(recipe, mold, recipe.number(:front_temp), if is_leaking { 0.01 } else { 0.0 })
+  curve = molding.curve
+  expect curve.map(sample => sample.nozzle).max() == molding.peak_pressure
+  for at, part in molding.parts {
+    expect curve.map(sample => sample.cavities[at]).max() == part.peak_pressure
+  }
+
+  for at, sample in curve { expect sample.time == at * 50ms }
+  end = curve[curve.size - 1]
+  expect end.time - 50ms < molding.fill_time + recipe.hold_time() <= end.time
+  expect end.position == molding.cushion()
+}
+
 test "the curve shows the pressure that builds in the last moments of a fill" {
   molding = molded("transfer=14 hold_time=0")
   shown = molding.curve.map(sample => sample.cavities[1]).max()
