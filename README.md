@@ -46,7 +46,7 @@ A command is one line. Its reply is any number of lines of data, and then a line
 | `counts` | Counts each cavity's cups by verdict |
 | `history` | Lists the latest 100 shots |
 | `shot [N]` | Shows the settings, readings and cups of shot N, or of the latest |
-| `curve [N]`, `plot [N]` | Lists or draws its nozzle and cavity pressures through filling and packing |
+| `curve [N]`, `plot [N]` | Lists or draws its nozzle and cavity pressures through filling and packing. Each sample has the highest that they were in the 50 ms up to its `time` |
 | `valve damage`, `valve replace` | Starts a leak, for an instructor, or fits a new valve |
 | `defects` | Explains the nine defects, the cure for each, and what that cure risks |
 | `help`, `quit` | Lists the commands, or closes the connection |

@@ -34,7 +34,7 @@ pub table Verb | usage: Str             | purpose: Str {
   counts       | "counts"               | "count each cavity's cups by verdict"
   history      | "history"              | "list the latest shots, a line each"
   shot         | "shot [NUMBER]"        | "show a shot's settings, readings and cups"
-  curve        | "curve [NUMBER]"       | "list a shot's pressures, every 50 ms"
+  curve        | "curve [NUMBER]"       | "list a shot's highest pressures in each 50 ms"
   plot         | "plot [NUMBER]"        | "draw a shot's pressure curve"
   valve        | "valve damage|replace" | "start a leak, or fit a new valve"
   defects      | "defects"              | "explain each defect, its cure and the risk"

@@ -182,7 +182,7 @@ test "a shot has a verdict for every cup, and a pressure curve" with scenarios {
 
     curve = send("ann", "curve")
     expect curve.contains("sample time=0.00 screw=70.00 nozzle=0 cavities=0,0,0,0,0,0\n")
-    expect curve.count("sample ") == 66  // Filling and packing take just under 3.3 s.
+    expect curve.count("sample ") == 67  // Filling and packing take just under 3.3 s.
     expect send("ann", "plot").contains("*****")
     expect send("ann", "history").lines().size == 2
   })

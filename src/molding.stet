@@ -17,8 +17,18 @@ const rounding_error = 1e-9  // A screw that's within this many mm of the end ha
 const firm_shot_size = 80.0  // A larger charge is spongy, and passes on less of the hold pressure.
 const hold_lost_per_mm = 0.04
 
-// A point on the pressure curve. `position` is the screw's, in mm, and the pressures are in bar.
+// A stretch of the pressure curve, which ends at `time`. It has the highest that each pressure
+// was, in bar, and the screw's `position` at the end, in mm.
 pub data Sample { time: Duration, position: F64, nozzle: F64, cavities: [F64; cavity_count] }
+
+// Returns one sample that stands for this one and the next.
+fn Sample.merged(self, next: Sample) -> Sample {
+  Sample {
+    ..next,
+    nozzle: max(@nozzle, next.nozzle),
+    cavities: per_cavity(cavity => max(@cavities[Int(cavity)], next.cavities[Int(cavity)])),
+  }
+}
 
 pub type Molding {
   pub readonly parts: [Part; cavity_count],
@@ -44,7 +54,7 @@ pub fn Molding.new(recipe: Recipe, mold: Mold, melt_temperature: F64, leak: F64 
     leak,
   }
 
-  molding.take_sample()
+  molding.record()
   molding.fill(recipe)
   molding.pack(recipe)
   for edit part in molding.parts { part.cool(recipe.cool_time()) }
@@ -109,10 +119,21 @@ fn Molding.push(edit self, max_speed: F64, max_pressure: F64) {
 
   @time += step
   @peak_pressure = max(@peak_pressure, @pressure)
-  if @time % sample_interval == 0s { @take_sample() }
+  @record()
 }
 
-fn Molding.take_sample(edit self) {
-  cavities = per_cavity(cavity => @parts[Int(cavity)].pressure())
-  @curve.push(Sample { time: @time, position: @cushion(), nozzle: @pressure, cavities })
+// Adds this moment to the curve's sample for the interval that it falls in.
+fn Molding.record(edit self) {
+  sample = Sample {
+    time: @time.ms().round_up(sample_interval.ms()) * 1ms,
+    position: @cushion(),
+    nozzle: @pressure,
+    cavities: per_cavity(cavity => @parts[Int(cavity)].pressure()),
+  }
+
+  if edit @curve.last() is some(last) and last.time == sample.time {
+    last = last.merged(sample)
+  } else {
+    @curve.push(sample)
+  }
 }
