@@ -22,7 +22,7 @@ const hold_lost_per_mm = 0.04
 pub data Sample { time: Duration, position: F64, nozzle: F64, cavities: [F64; cavity_count] }
 
 // Returns one sample that stands for this one and the next.
-fn Sample.merged(self, next: Sample) -> Sample {
+pub fn Sample.merged(self, next: Sample) -> Sample {
   Sample {
     ..next,
     nozzle: max(@nozzle, next.nozzle),

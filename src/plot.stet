@@ -9,7 +9,8 @@ const scale_step = 25.0   // A row's height is a multiple of this many bar.
 
 // The nozzle is drawn as `*`, and each cavity as its number. Where cavities overlap, it's `#`.
 pub fn draw(curve: [Sample]) -> List<Text> {
-  // Where a column stands for several samples it shows the highest, so that no spike is lost.
+  // Where a column stands for several samples it shows each pressure's highest, so that no spike
+  // is lost.
   samples_per_column = curve.size.ceil_div(max_width)
   columns = curve.chunks(samples_per_column).map(samples => highest(samples))
   top = highest(curve).nozzle
@@ -32,7 +33,9 @@ pub fn draw(curve: [Sample]) -> List<Text> {
 }
 
 fn highest(samples: [Sample]) -> Sample {
-  samples.max_by(sample => sample.nozzle) else panic("a curve begins with a sample at time 0")
+  var peaks = samples.first() else panic("a curve begins with a sample at time 0")
+  for sample in samples[1..] { peaks = peaks.merged(sample) }
+  peaks
 }
 
 fn mark(sample: Sample, row: Int, bar_per_row: F64) -> Text {
