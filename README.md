@@ -53,14 +53,14 @@ A command is one line. Its reply is any number of lines of data, and then a line
 
 ## What's proved
 
-The proofs are about the press's state and the commands that reach it. They stop short of the physics and the wording of replies, and they don't show that a call never panics.
+The proofs are about the press's state and the commands that reach it. They stop short of the physics and of what the replies show, and they don't show that a call never panics.
 
-- A cycle's settings don't change while it runs. Its shot is what the model of the mold gives for those settings and for the press's own melt, steel and valve, and that shot is the one that's reported. A change that is waiting has no effect on the cycle, and every one is in force before the next starts.
+- A cycle's settings don't change while it runs. Its shot is what the model of the mold gives for those settings and for the press's own melt, steel and valve, and that shot is the one that's added to the history. Numbering it and finding it again are only tested. A change that is waiting has no effect on the cycle, and every one is in force before the next starts.
 - The screw turns only in a cycle, and only when every zone of the barrel has been heated to within 10 °C of its setting for five unbroken minutes on the press's clock. Every zone is then above the plastic's melting point. An ordered cycle starts as soon as the barrel has soaked.
 - Each cycle that ends adds each of its six cups to one count, that of its own cavity and verdict, and nothing else changes the counts. So each cavity's counts add up to the number of shots.
 - A cup is good exactly when no defect was found in it. Otherwise its verdict is the first that was found, in the order of the table of defects.
 - A valve that nobody has damaged is always diagnosed as `sound`, whatever the settings. That's because the cushion is worked out as the charge less what went into the cups or past the valve.
-- Three shots in a row whose cushion is over 1 mm short raise the `leaking` alarm, and only a new valve clears it.
+- Three shots in a row whose cushion is found to be over 1 mm short raise the `leaking` alarm, and only a new valve clears it. Measuring how short it is, from the cups' weight, is only tested.
 - No setting is ever outside its range.
 - A `set` is accepted only if every one of its words is, and a line that can't be read as a command never reaches the press. A refused `run`, `heat off` or `valve replace` leaves the press as it was.
 
@@ -69,6 +69,7 @@ The proofs are about the press's state and the commands that reach it. They stop
 - The physics, and so which defects are found: each setting has its effect, the cups never get more melt than the charge held, pressures stay within their limits, and heat carries over. The model is made for teaching, and isn't calibrated against a real press.
 - That no adjustment is free. The tests start from the standard recipe, and from each recipe that one wrong setting spoils, in tenths of its range. From those, no setting at either end of its range gives six good cups in the 20th shot, and a cure that `defects` names brings the risk that it warns of, if it works at all. This isn't true of every recipe, since settings can offset each other. NOTES.md has examples.
 - That a leak does shorten the cushion by enough to raise the alarm, within 30 shots on settings that fill the mold.
+- That a curve covers the whole of filling and packing and has every peak that `shot` reports, and that `plot` draws even the briefest spike.
 - That the barrel reaches its temperature, that a cycle finishes, and that the press's clock keeps pace with the real one.
 - The protocol: what each word of a command means, that a valid `set` is accepted, the replies, and several technicians at once.
 
