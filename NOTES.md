@@ -5,7 +5,7 @@
 - **Is there one press, or one for each technician?** There is one for each server. Everyone who can connect may operate it, and nothing is kept over a restart.
 - **When does the screw charge?** A real press charges the next shot while the last one cools, so a new shot size would reach the cups a cycle later than the other settings. The spec wants them to take effect together, so here each cycle begins with its own charge.
 - **What is "soaked"?** Every barrel zone has been within 10 °C of its setting for 5 minutes without a break, with the heaters on. So a zone that's raised in steps of 10 °C, each once the last is reached, never soaks again, though one step of 11 °C does.
-- **Which shrinking cushion means a leak?** Harder packing and a smaller shot shrink it too. So the press counts only the part that the cups' weight doesn't explain, and a leak of 1 mm a shot or less goes unreported. So rule 4 fails on a shot that barely starts to fill the mold: with `shot_size=50 transfer=45 hold_time=0`, even a worn-out valve stays `sound`. A lower limit would catch it, but is finer than a real press could measure.
+- **Which shrinking cushion means a leak?** Harder packing and a smaller shot shrink it too. So the press counts only the part that the cups' weight doesn't explain, and a leak of 1 mm a shot or less goes unreported. So rule 4 fails on a shot that barely starts to fill the mold: with `shot_size=50 transfer=45 hold_time=0`, even a worn-out valve stays `sound`. Should the limit be lower?
 - **Should `defects` name more than one cure?** It names the usual one, which does nothing for another cause. No `front_temp` cures the streaks of `rear_temp=300`, and no `shot_size` fills the cups at `inject_pressure=200`.
 
 ## Rules that must always hold
