@@ -1,22 +1,27 @@
 # Notes
 
 ## Open questions
-- **Must rule 6 hold when settings make up for each other?** Each setting has a cost at both ends of its range. But one setting can cap or offset another, as on a real press. `inject_pressure=630` leaves faint flow marks, and `inject_speed=200` cures them for free, because the pressure limit keeps the ram far below that speed. `rear_temp=290.4` only just streaks, and `back_pressure=0` cures that for free. To rule out all such pairs, each end of each range would have to spoil cups by decree, whatever the melt does, and I haven't done that.
-- **Is there one press, or one for each technician?** There is one for each server. Everyone who can connect may operate it, and nothing is kept over a restart.
-- **When does the screw charge?** A real press charges the next shot while the last one cools, so a new shot size would reach the cups a cycle later than the other settings. The spec wants them to take effect together, so here each cycle begins with its own charge.
-- **What is "soaked"?** Every barrel zone has been within 10 °C of its setting for 5 minutes without a break, with the heaters on. So a zone that's raised in steps of 10 °C, each once the last is reached, never soaks again, though one step of 11 °C does.
-- **Which shrinking cushion means a leak?** Harder packing and a smaller shot shrink it too. So the press counts only the part that the cups' weight doesn't explain, and a leak of 1 mm a shot or less goes unreported. So rule 4 fails on a shot that barely starts to fill the mold: with `shot_size=50 transfer=45 hold_time=0`, even a worn-out valve stays `sound`. Should the limit be lower?
-- **Should `defects` name more than one cure?** It names the usual one, which does nothing for another cause. No `front_temp` cures the streaks of `rear_temp=300`, and no `shot_size` fills the cups at `inject_pressure=200`.
+None.
 
 ## Rules that must always hold
 1. A cycle runs from start to end on one set of settings. Whatever I change meanwhile takes effect together, for the next.
 2. The screw never turns until the barrel has soaked at temperature.
 3. Every cavity in every shot is counted exactly once, as good or under one main defect.
-4. The press tells me when its valve leaks, and never blames a sound valve for my settings.
+4. The press reports a leak once it costs over 1 mm of cushion three shots running, which a damaged valve does within 30 shots on settings that fill the mold. It never blames a sound valve for my settings.
 5. A setting is never outside the machine's range, and a `set` that is refused changes nothing.
-6. No adjustment is free: the one that cures a defect brings on another if I take it too far.
+6. No adjustment is free from the standard recipe, or from one that a single wrong setting spoils, except where another setting caps or offsets it: the one that cures a defect brings on another if I take it too far.
+7. When one wrong setting spoils my cups, `defects` lists putting it back as a cure for what I see.
+8. Every cure that `defects` lists can work, and brings on the defect that it warns of if I take it too far.
 
 ## Other rules
+- Settings may cap or offset each other, and no cup is spoiled by decree. For example, `inject_pressure=630` leaves faint flow marks, and `inject_speed=200` cures them for free, because the pressure limit keeps the ram far below that speed.
+- Under each `defect` line, `defects` lists that defect's other cures, once each, in the order of `settings`. The list is fixed, whatever the state of the press.
+- Those cures are the moves that put one wrong setting back, from any value and for any shot. That includes a defect that only shows between two tenths of a range, or in the first shots, as cracks do with cold coolant. A move that only makes up for another setting isn't listed.
+- A cure's `risk` is a different defect, which is some cup's main defect once that setting is at the end of its range. A move has the same risk whichever defect it cures.
+- There is one press for each server. Everyone who can connect may operate it, and nothing is kept over a restart.
+- Each cycle begins with its own charge, so a new shot size reaches the cups together with the other settings.
+- The barrel has soaked once every zone has been within 10 °C of its setting for 5 minutes without a break, with the heaters on. So a zone that's raised in steps of 10 °C, each once the last is reached, doesn't soak again, though one step of 11 °C does.
+- Only the part of a shrinking cushion that the cups' weight doesn't explain counts as a leak. A leak of 1 mm a shot or less goes unreported, however worn the valve is.
 - The valve is `suspect` after a shot whose cushion is more than 1 mm short, and `leaking` after three in a row. That alarm stays until the valve is replaced, and doesn't stop the press.
 - A damaged valve leaks more with each shot, for 50 shots. A sound one doesn't leak or wear.
 - Held changes take effect as the cycle ends, whether or not another is queued. If one setting is given twice, the later value wins.
