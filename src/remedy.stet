@@ -1,17 +1,43 @@
-// The usual cure for each defect, and the defect that too much of that cure brings on.
+// The adjustments that cure each defect, and the defect that too much of each brings on.
 import ./inspection { Defect }
 import ./recipe { Setting }
 
 pub type Direction = raise | lower
 
-pub table for_defect(defect: Defect) -> (Direction, Setting, Defect) {
-  :short     => (:raise, :shot_size, :flash)
-  :flash     => (:raise, :clamp_force, :burn)
-  :crack     => (:lower, :hold_pressure, :sink)
-  :burn      => (:lower, :inject_speed, :flow_mark)
-  :streak    => (:lower, :front_temp, :flow_mark)
-  :unmelt    => (:raise, :back_pressure, :flash)
-  :warp      => (:raise, :cool_time, :crack)
-  :sink      => (:raise, :hold_pressure, :flash)
-  :flow_mark => (:raise, :inject_speed, :burn)
+pub data Adjustment { direction: Direction, setting: Setting }
+
+pub table usual_cure(defect: Defect) -> Adjustment {
+  :short     => Adjustment { direction: :raise, setting: :shot_size }
+  :flash     => Adjustment { direction: :raise, setting: :clamp_force }
+  :crack     => Adjustment { direction: :lower, setting: :hold_pressure }
+  :burn      => Adjustment { direction: :lower, setting: :inject_speed }
+  :streak    => Adjustment { direction: :lower, setting: :front_temp }
+  :unmelt    => Adjustment { direction: :raise, setting: :back_pressure }
+  :warp      => Adjustment { direction: :raise, setting: :cool_time }
+  :sink      => Adjustment { direction: :raise, setting: :hold_pressure }
+  :flow_mark => Adjustment { direction: :raise, setting: :inject_speed }
+}
+
+// The defect that each setting gives at the low end of its range, and at the high end.
+table defects_at_ends(setting: Setting) -> (Defect, Defect) {
+  :rear_temp       => (:unmelt, :streak)
+  :middle_temp     => (:unmelt, :streak)
+  :front_temp      => (:flow_mark, :streak)
+  :coolant_temp    => (:flow_mark, :warp)
+  :shot_size       => (:short, :flash)
+  :screw_speed     => (:flow_mark, :unmelt)
+  :back_pressure   => (:unmelt, :flash)
+  :inject_speed    => (:flow_mark, :burn)
+  :inject_pressure => (:short, :flash)
+  :transfer        => (:flash, :flow_mark)
+  :hold_pressure   => (:sink, :flash)
+  :hold_time       => (:short, :crack)
+  :cool_time       => (:warp, :crack)
+  :clamp_force     => (:flash, :burn)
+}
+
+// The defect that this brings on if it's taken too far.
+pub fn Adjustment.risk(self) -> Defect {
+  (at_low_end, at_high_end) = defects_at_ends(@setting)
+  if @direction is :raise { at_high_end } else { at_low_end }
 }

@@ -27,13 +27,13 @@ fn rejects(written: Str) -> List<Defect> {
 
 test "each remedy cures its defect, and brings on another if it's taken too far" {
   defect = each(Defect.all)
-  (direction, setting, risk) = for_defect(defect)
+  Adjustment { direction, setting } = usual_cure(defect)
   (others, faulty, cured, overdone) = lesson(defect)
   expect if direction is :raise { faulty < cured < overdone } else { faulty > cured > overdone }
 
   expect rejects("{others} {setting.name}={faulty}").has(defect)
   expect rejects("{others} {setting.name}={cured}").is_empty()
-  expect rejects("{others} {setting.name}={overdone}").has(risk)
+  expect rejects("{others} {setting.name}={overdone}").has(usual_cure(defect).risk())
 }
 
 // Each row has settings that spoil cups, the setting that cures them, and the end of its range.
@@ -60,6 +60,16 @@ test "no setting makes six good cups at either end of its range" {
   expect not rejects("{setting.name}={each(setting.low, setting.high)}").is_empty()
 }
 
+// The setting at the end of its range that this adjustment moves toward.
+fn Adjustment.overdone(self) -> Text {
+  "{@setting.name}={if @direction is :raise { @setting.high } else { @setting.low }}"
+}
+
+test "from the standard recipe, each adjustment brings on its risk at the end of its range" {
+  adjustment = Adjustment { direction: each(Direction.all), setting: each(Setting.all) }
+  expect rejects(adjustment.overdone()).has(adjustment.risk())
+}
+
 // The setting at each tenth of its range, from low to high.
 fn tenths(setting: Setting) -> List<Text> {
   List.filled_by(11, tenth => "{setting.name}={part_way(setting, 10 * tenth)}")
@@ -81,9 +91,8 @@ test "whichever setting caused a defect, a remedy that cures it has the risk tha
   set_time_limit(120s)
   faulty = each(tenths(each(Setting.all)))
   for defect in Set.of(rejects(faulty)) {
-    (direction, setting, risk) = for_defect(defect)
-    end = if direction is :raise { setting.high } else { setting.low }
-    expect rejects("{faulty} {setting.name}={end}").has(risk)
-      or not tenths(setting).any(cure => rejects("{faulty} {cure}").is_empty())
+    cure = usual_cure(defect)
+    expect rejects("{faulty} {cure.overdone()}").has(cure.risk())
+      or not tenths(cure.setting).any(tried => rejects("{faulty} {tried}").is_empty())
   }
 }

@@ -8,7 +8,7 @@ import ./molding { Sample }
 import ./plot
 import ./press { Press, Refusal, Report }
 import ./recipe { Setting, Value }
-import ./remedy
+import ./remedy { Adjustment }
 
 pub const greeting = "ok cup molding press, `help` lists the commands\n"
 
@@ -171,10 +171,13 @@ fn sample_line(sample: Sample) -> Text {
   "sample {fields.join(" ")}"
 }
 
+fn advice(cure: Adjustment) -> Text {
+  "{cure.direction.name}={cure.setting.name} risk={cure.risk().name}"
+}
+
 pub fn defects() -> Text {
   listing(Defect.all.map(defect => {
-    (direction, setting, risk) = remedy.for_defect(defect)
-    cure = "{direction.name}={setting.name} risk={risk.name}"
+    cure = advice(remedy.usual_cure(defect))
     "defect {defect.name.pad_end(9)} {cure.pad_end(34)} {defect.meaning}"
   }))
 }

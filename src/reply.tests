@@ -36,3 +36,20 @@ test "any settings give real numbers, and a plot that fits a terminal" (dials: D
 
   expect show(press, :plot, none).lines()[1..].all(line => line.size <= 80)
 }
+
+test "each defect has a line with its usual cure, that cure's risk and its meaning" {
+  lines = defects().lines().filter(line => line.starts_with("defect ")).map(line => "{line}")
+  usual = [
+    "short     raise=shot_size risk=flash        ",
+    "flash     raise=clamp_force risk=burn       ",
+    "crack     lower=hold_pressure risk=sink     ",
+    "burn      lower=inject_speed risk=flow_mark ",
+    "streak    lower=front_temp risk=flow_mark   ",
+    "unmelt    raise=back_pressure risk=flash    ",
+    "warp      raise=cool_time risk=crack        ",
+    "sink      raise=hold_pressure risk=flash    ",
+    "flow_mark raise=inject_speed risk=burn      ",
+  ]
+
+  expect lines == Defect.all.map(defect => "defect {usual[Int(defect)]} {defect.meaning}")
+}
