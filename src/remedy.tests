@@ -1,4 +1,7 @@
-import ./helpers { part_way, run_out, soaked_press }
+import ./helpers { Percent, changes, part_way, run_out, soaked_press }
+import ./press { Press }
+import ./recipe { Value }
+import ./shot { Shot }
 
 // Other settings to start from, and then three values for the setting that cures the defect: one
 // that has the defect, one that cures it, and one that goes too far.
@@ -14,15 +17,27 @@ table lesson(defect: Defect) -> (Str, Int, Int, Int) {
   :flow_mark => ("", 45, 70, 110)
 }
 
+fn main_defects(shot: Shot) -> List<Defect> {
+  shot.cups.filter_map(cup => if cup.verdict is :reject(main) { main } else { none })
+}
+
 // Returns the main defects of a shot, once the press's heat has settled.
 fn rejects(written: Str) -> List<Defect> {
   var press = soaked_press(written)
   run_out(edit press, 20)
-  press.reports[19].shot.cups.filter_map(cup => if cup.verdict is :reject(main) {
-    main
-  } else {
-    none
-  })
+  main_defects(press.reports[19].shot)
+}
+
+// Changes the settings, and returns the main defects of each of the next 20 shots.
+fn shots_after_set(edit press: Press, written: Str) -> List<List<Defect>> {
+  press.set(changes(written))
+  run_out(edit press, 20)
+  press.reports.last_items(20).map(report => main_defects(report.shot))
+}
+
+fn all_cures(defect: Defect) -> List<Adjustment> {
+  usual: List<Adjustment> = [usual_cure(defect)]
+  usual + other_cures(defect)
 }
 
 test "each remedy cures its defect, and brings on another if it's taken too far" {
@@ -90,9 +105,84 @@ test "when one wrong setting spoils cups, none at the end of its range is a cure
 test "whichever setting caused a defect, a remedy that cures it has the risk that it warns of" {
   set_time_limit(120s)
   faulty = each(tenths(each(Setting.all)))
-  for defect in Set.of(rejects(faulty)) {
-    cure = usual_cure(defect)
+  for cure in Set.of(rejects(faulty).flat_map(defect => all_cures(defect))) {
     expect rejects("{faulty} {cure.overdone()}").has(cure.risk())
       or not tenths(cure.setting).any(tried => rejects("{faulty} {tried}").is_empty())
   }
+}
+
+// Each of these gives a defect that its setting gives in no 20th shot at a tenth of its range.
+const narrow_faults: List<(Setting, Value)> = [
+  (:middle_temp, 195.5),    // flow_mark
+  (:front_temp, 188),       // sink
+  (:coolant_temp, 8),       // crack, in the first shots after it has chilled the mold
+  (:inject_speed, 30),      // sink
+  (:inject_pressure, 420),  // sink
+  (:transfer, 43),          // sink
+]
+
+fn wrong_values(setting: Setting) -> List<Value> {
+  narrow = narrow_faults.filter(fault => fault.0 == setting).map(fault => fault.1)
+  narrow + List.filled_by(11, tenth => part_way(setting, 10 * tenth))
+}
+
+fn putting_back(setting: Setting, value: Value) -> Adjustment {
+  Adjustment { direction: if value < setting.standard { :raise } else { :lower }, setting }
+}
+
+// When the setting goes wrong, which decides how warm the mold is for the first shots.
+type Onset = before_heating | after_soak | after_a_run
+
+// Returns the main defects of the next 20 shots whose cures don't include putting the setting back.
+fn misleading_defects(setting: Setting, value: Value, onset: Onset) -> List<Defect> {
+  faulty = "{setting.name}={value}"
+  var press = soaked_press(if onset is :before_heating { faulty } else { "" })
+  if onset is :after_a_run { run_out(edit press, 10) }
+  seen = shots_after_set(edit press, faulty).flat_map(defects => defects)
+  seen.filter(defect => not all_cures(defect).has(putting_back(setting, value)))
+}
+
+test "when one wrong setting spoils cups, putting it back is a cure for each main defect" {
+  setting = each(Setting.all)
+  value = each(wrong_values(setting))
+  expect misleading_defects(setting, value, each(:before_heating, :after_soak)) == []
+}
+
+test "putting a setting back is a cure from anywhere in its range, whenever it went wrong" (
+  setting: Setting,
+  percent: Percent,
+  onset: Onset,
+) {
+  expect misleading_defects(setting, part_way(setting, percent), onset) == []
+}
+
+test "each cure turns its defect into six good cups, and then into its risk" {
+  defect = each(Defect.all)
+  cure = each(all_cures(defect))
+  setting = cure.setting
+  for value in wrong_values(setting).filter(value => putting_back(setting, value) == cure) {
+    var press = soaked_press("{setting.name}={value}")
+    if not shots_after_set(edit press, "").any(shot => shot.has(defect)) { continue }
+
+    expect shots_after_set(edit press, "{setting.name}={setting.standard}")[19] == []
+    expect shots_after_set(edit press, cure.overdone())[19].has(cure.risk())
+    return
+  }
+
+  panic("no wrong value of {setting.name} gives {defect.name}")
+}
+
+// Cold coolant by itself cracks cups only in the first shots.
+test "warmer coolant also cures cracks that last" {
+  expect rejects("cool_time=18").has(:crack)
+  expect rejects("cool_time=18 coolant_temp=35") == []
+  expect rejects("cool_time=18 coolant_temp=80").has(:warp)
+}
+
+test "a defect's cures are listed once each, in the order of the settings, and risk another" {
+  defect = each(Defect.all)
+  cures = all_cures(defect)
+  expect Set.of(cures).size == cures.size
+  expect other_cures(defect).map(cure => Int(cure.setting)).is_sorted()
+  expect cures.all(cure => cure.risk() != defect)
 }

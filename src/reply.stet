@@ -176,10 +176,14 @@ fn advice(cure: Adjustment) -> Text {
 }
 
 pub fn defects() -> Text {
-  listing(Defect.all.map(defect => {
-    cure = advice(remedy.usual_cure(defect))
-    "defect {defect.name.pad_end(9)} {cure.pad_end(34)} {defect.meaning}"
-  }))
+  var lines = List<Text>()
+  for defect in Defect.all {
+    usual = advice(remedy.usual_cure(defect))
+    lines.push("defect {defect.name.pad_end(9)} {usual.pad_end(34)} {defect.meaning}")
+    for cure in remedy.other_cures(defect) { lines.push("cure {defect.name} {advice(cure)}") }
+  }
+
+  listing(lines)
 }
 
 pub fn help() -> Text {

@@ -53,3 +53,19 @@ test "each defect has a line with its usual cure, that cure's risk and its meani
 
   expect lines == Defect.all.map(defect => "defect {usual[Int(defect)]} {defect.meaning}")
 }
+
+test "each defect's other cures come directly under its line" {
+  lines = defects().lines()
+  var at = 0
+  for defect in Defect.all {
+    expect lines[at].starts_with("defect {defect.name} ")
+    at += 1
+    for cure in remedy.other_cures(defect) {
+      expect lines[at]
+        == "cure {defect.name} {cure.direction.name}={cure.setting.name} risk={cure.risk().name}"
+      at += 1
+    }
+  }
+
+  expect lines[at..] == ["ok"]
+}
