@@ -49,6 +49,56 @@ test "the press explains its commands and its defects" with scenarios {
   })
 }
 
+// Sends a `set`, runs 20 shots, and returns the verdicts of the last.
+fn cups_after_set(written: Str) -> Text {
+  shots = send_and_wait("ann", "set {written}\nrun 20")
+    .lines()
+    .filter_map(line => line.cut_text(" cups=").1?.trim())
+
+  expect shots.size == 20
+  shots[19]
+}
+
+fn six(verdict: Str) -> Text { List.filled(6, verdict).join(",") }
+
+test "a technician who follows a cure gets good cups, and then its risk" with scenarios {
+  with_soaked_press(() => {
+    (line, setting, faulty, spoiled, cured, overdone, risk) = each(
+      ("streak lower=rear_temp", "rear_temp", 300, six("streak"), 210, 180, "unmelt"),
+      ("short raise=inject_pressure", "inject_pressure", 200, six("short"), 1400, 2000, "flash"),
+      ("crack lower=cool_time", "cool_time", 60, six("crack"), 5, 0, "warp"),
+      (
+        "burn lower=clamp_force",
+        "clamp_force",
+        2500,
+        "good,good,good,burn,good,good",
+        1500,
+        500,
+        "flash",
+      ),
+    )
+
+    expect cups_after_set("{setting}={faulty}") == spoiled
+    expect send("ann", "defects").contains("\ncure {line} risk={risk}\n")
+    expect cups_after_set("{setting}={cured}") == six("good")
+    expect cups_after_set("{setting}={overdone}") == six(risk)
+  })
+}
+
+test "the list of cures is the same on a cold press and in the middle of a run" with scenarios {
+  with_server(() => {
+    listed = send("ann", "defects")
+    expect listed.lines().count(line => line.starts_with("defect ")) == 9
+    expect listed.ends_with("\nok\n")
+
+    _ = send("ann", "heat on\nset hold_pressure=700\nrun 100")
+    wait(80s)
+    status = send("ann", "status")
+    expect not status.contains("phase=idle") and not status.contains("shots=0 ")
+    expect send("ann", "defects") == listed
+  })
+}
+
 test "a set with one bad value changes nothing" with scenarios {
   with_server(() => {
     before = send("ann", "settings")

@@ -69,3 +69,16 @@ test "each defect's other cures come directly under its line" {
 
   expect lines[at..] == ["ok"]
 }
+
+test "a streak's cures name each zone, and a crack's don't repeat the usual one" {
+  listed = defects()
+  expect listed.contains("""
+    {Defect.streak.meaning}
+    cure streak lower=rear_temp risk=unmelt
+    cure streak lower=middle_temp risk=unmelt
+    defect unmelt
+    """)
+  expect not listed.lines().any(line => {
+    line.starts_with("cure crack ") and line.contains("hold_pressure")
+  })
+}
