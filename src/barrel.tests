@@ -39,3 +39,13 @@ test "a change of up to ten degrees keeps the soak, and a larger one starts it a
   barrel.pass(6m)
   expect barrel.is_soaked() and barrel.temperature(:front) == barrel.target(:front)
 }
+
+test "a zone that's raised in steps of ten degrees keeps its soak" {
+  var barrel = soaked_barrel(Recipe.standard())
+  for front in 245..=295 by 10 {
+    barrel.aim(recipe_with("front_temp={front}"))
+    expect barrel.is_soaked()
+    barrel.pass(1m)
+    expect barrel.is_soaked() and barrel.temperature(:front) == barrel.target(:front)
+  }
+}

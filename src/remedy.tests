@@ -102,6 +102,11 @@ test "when one wrong setting spoils cups, none at the end of its range is a cure
   expect ends.filter(written => rejects(written).is_empty()) == []
 }
 
+test "an adjustment can be free where another setting caps it" {
+  expect rejects("inject_pressure=630").has(:flow_mark)
+  expect rejects("inject_pressure=630 inject_speed=200") == []
+}
+
 test "whichever setting caused a defect, a remedy that cures it has the risk that it warns of" {
   set_time_limit(120s)
   faulty = each(tenths(each(Setting.all)))

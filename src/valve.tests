@@ -65,6 +65,17 @@ test "a leak is recognized even on the easiest fill" {
   expect press.monitor.diagnosis() is :leaking
 }
 
+test "a shot that barely starts to fill the mold hides a leak, until one fills it" {
+  var press = soaked_press("shot_size=50 transfer=45 hold_time=0")
+  press.damage_valve()
+  run_out(edit press, 60)
+  expect press.reports.all(report => report.diagnosis is :sound)
+
+  press.set(changes("shot_size=70 transfer=17 hold_time=2.5"))
+  run_out(edit press, 3)
+  expect press.reports[60..].map(report => report.diagnosis) == [:suspect, :suspect, :leaking]
+}
+
 test "a cushion that the technician shrinks isn't blamed on the valve" {
   var press = soaked_press("")
   for turn in 0..12 {
