@@ -28,7 +28,13 @@ Connect with any line client, such as `nc 127.0.0.1 9000`. Here, `>` marks what 
     shot 3 cycle=13.2 cushion=10.03 valve=sound cups=good,good,good,burn,good,good
     ok phase=idle shots=3 queued=0
 
-Then try `plot`, or `valve damage`, `run 50` and `wait`, and watch the *cushion*, which is the reserve of melt that is left in front of the screw.
+Then try `plot`, or `valve damage`, `run 50` and `wait`, and watch the *cushion*, which is the reserve of melt that is left in front of the screw. A leak is reported only once it costs over 1 mm of cushion three shots running, so **a shot that barely starts to fill the mold can hide a leak.** With `shot_size=50 transfer=45 hold_time=0`, even a worn-out valve stays `sound`.
+
+If cups are spoiled, ask `defects`. Each defect's line has its usual cure, and its other cures follow. The `risk` is the defect that a cure brings on if you take it too far:
+
+    defect streak    lower=front_temp risk=flow_mark    the melt was spoiled by too much heat for too long
+    cure streak lower=rear_temp risk=unmelt
+    cure streak lower=middle_temp risk=unmelt
 
 ## Protocol
 
@@ -48,7 +54,7 @@ A command is one line. Its reply is any number of lines of data, and then a line
 | `shot [N]` | Shows the settings, readings and cups of shot N, or of the latest |
 | `curve [N]`, `plot [N]` | Lists or draws its nozzle and cavity pressures through filling and packing. Each sample has the highest that they were in the 50 ms up to its `time` |
 | `valve damage`, `valve replace` | Starts a leak, for an instructor, or fits a new valve |
-| `defects` | Explains the nine defects, the cure for each, and what that cure risks |
+| `defects` | Explains the nine defects, the usual cure and the other cures for each, and what each cure risks |
 | `help`, `quit` | Lists the commands, or closes the connection |
 
 ## What's proved
@@ -67,12 +73,14 @@ The proofs are about the press's state and the commands that reach it. They stop
 ## What's only tested
 
 - The physics, and so which defects are found: each setting has its effect, the cups never get more melt than the charge held, pressures stay within their limits, and heat carries over. The model is made for teaching, and isn't calibrated against a real press.
-- That no adjustment is free. The tests start from the standard recipe, and from each recipe that one wrong setting spoils, in tenths of its range. From those, no setting at either end of its range gives six good cups in the 20th shot, and a cure that `defects` names brings the risk that it warns of, if it works at all. This isn't true of every recipe, since settings can offset each other. NOTES.md has examples.
-- That a leak does shorten the cushion by enough to raise the alarm, within 30 shots on settings that fill the mold.
+- That no adjustment is free. The tests start from the standard recipe, and from each recipe that one wrong setting spoils, in tenths of its range. From those, no setting at either end of its range gives six good cups in the 20th shot, and a cure that `defects` names brings the risk that it warns of, if it works at all. An adjustment can still be free where another setting caps or offsets it, and NOTES.md has an example.
+- That when one wrong setting spoils cups, `defects` lists putting it back as a cure for each main defect. The tests look at the first 20 shots, with the setting at each tenth of its range and at some values between.
+- That every cure in `defects` turns some recipe that has its defect into six good cups, and brings on its risk at the end of the setting's range.
+- That a leak does shorten the cushion by enough to raise the alarm, within 30 shots on settings that fill the mold. On a shot that barely starts to fill it, it may never do so.
 - That a curve covers the whole of filling and packing and has every peak that `shot` reports, and that `plot` draws even the briefest spike.
 - That the barrel reaches its temperature, that a cycle finishes, and that the press's clock keeps pace with the real one.
 - The protocol: what each word of a command means, that a valid `set` is accepted, the replies, and several technicians at once.
 
 ## The code
 
-In src/, `talk`, `command` and `reply` are the protocol, and `floor` shares the press and keeps its time. `press` has the cycle and its rules. `barrel`, `screw`, `valve` and `mold` are its parts, `molding` and `part` work out a shot, `inspection` judges the cups, and `tally` counts them.
+In src/, `talk`, `command` and `reply` are the protocol, and `floor` shares the press and keeps its time. `press` has the cycle and its rules. `barrel`, `screw`, `valve` and `mold` are its parts, `molding` and `part` work out a shot, `inspection` judges the cups, `remedy` has the cures for their defects, and `tally` counts them.
