@@ -37,7 +37,7 @@ pub table Verb | usage: Str             | purpose: Str {
   curve        | "curve [NUMBER]"       | "list a shot's highest pressures in each 50 ms"
   plot         | "plot [NUMBER]"        | "draw a shot's pressure curve"
   valve        | "valve damage|replace" | "start a leak, or fit a new valve"
-  defects      | "defects"              | "explain each defect, its cure and the risk"
+  defects      | "defects"              | "explain each defect, its cures and the risk"
   help         | "help"                 | "list these commands"
   quit         | "quit"                 | "close this connection"
 }

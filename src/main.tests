@@ -44,7 +44,9 @@ test "technicians share one press" with scenarios {
 
 test "the press explains its commands and its defects" with scenarios {
   with_server(() => {
-    expect send("ann", "help").contains("command heat on|off ")
+    help = send("ann", "help")
+    expect help.contains("command heat on|off ")
+    expect help.contains(" explain each defect, its cures and the risk\n")
     expect send("ann", "defects").contains("defect flash     raise=clamp_force risk=burn ")
   })
 }
