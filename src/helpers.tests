@@ -1,5 +1,6 @@
 import ./barrel { Barrel }
 import ./command
+import ./plan { Plan, Scored, Settling }
 import ./press { Order, Press }
 import ./recipe { Change, Recipe, Setting, Value }
 
@@ -9,6 +10,12 @@ pub fn changes(written: Str) -> List<Change> {
   parsed = command.parse("set {written}") catch _ { panic("the test has a bad setting") }
   :set(list) = parsed else panic("that line is a set")
   list
+}
+
+// Plans a study whose ends are written as changes, as in "cool_time=4 cool_time=6".
+pub fn plan_of(ends: Str, step: Value, settle: Settling, shots: Scored) -> Plan {
+  [from, to] = changes(ends) else panic("the test gives two ends")
+  Plan.of(from, to, step, settle, shots) else panic("the test has a bad plan")
 }
 
 pub fn recipe_with(written: Str) -> Recipe { Recipe.standard().changed(changes(written)) }

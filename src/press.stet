@@ -1,9 +1,11 @@
 // The press and its rules. Nothing here waits or uses a port.
 import ./barrel { Barrel, Zone, degree, room_temperature, tick }
 import ./mold { Mold }
+import ./plan { Plan }
 import ./recipe { Change, Recipe }
 import ./screw { Screw }
 import ./shot { Shot }
+import ./study { Study }
 import ./tally { Tally, adds_one_shot }
 import ./valve { Diagnosis, Monitor, Valve }
 
@@ -12,7 +14,7 @@ pub const shots_kept = 100
 const ejection_time = 1.5s
 
 pub type Phase = idle | soaking | starting | charging | filling | packing | cooling | ejecting
-pub type Refusal = heaters_off | running
+pub type Refusal = heaters_off | running | studying
 pub type Order = Int where 1 <= it <= 1_000_000
 
 // A cycle that has ended.
@@ -25,7 +27,7 @@ type Stage = between_cycles | charging | molding(shot: Frozen<Shot>, since: Dura
 pub type Press {
   pub readonly clock: Duration = 0s,
   pub readonly recipe: Recipe,       // the settings in force
-  pub readonly next_recipe: Recipe,  // those, with every change that has been asked for
+  pub readonly next_recipe: Recipe,  // the technicians' own, with every change that they asked for
   pub readonly barrel: Barrel,
   pub readonly screw: Screw,
   pub readonly mold: Mold,
@@ -34,6 +36,7 @@ pub type Press {
   pub readonly tally: Tally = Tally(),
   pub readonly reports: List<Report> = [],  // the latest `shots_kept`, oldest first
   pub readonly monitor: Monitor = Monitor(),
+  pub readonly study: Study? = none,  // the latest, which may have ended
   valve: Valve = Valve(),
   stage: Stage = :between_cycles,
   cycle_start: Duration = 0s,
@@ -45,10 +48,10 @@ pub type Press {
     }
   }
   claim every method {
-    if old @stage is :between_cycles { @recipe == @next_recipe }
+    if old @stage is :between_cycles { @recipe == recipe_due(@next_recipe, @study) }
   }
   claim every method except [set] { @next_recipe == old @next_recipe }
-  claim if @stage is :between_cycles { @recipe == @next_recipe }
+  claim if @stage is :between_cycles { @recipe == recipe_due(@next_recipe, @study) }
   claim if @stage is :molding(shot, _) { shot.recipe == @recipe }
   claim every zone: Zone {
     @barrel.target(zone) * 10 == @recipe.value(zone.setting).units * degree
@@ -128,6 +131,18 @@ pub fn Press.is_in_cycle(self) -> Bool { @stage is not :between_cycles }
 
 pub fn Press.is_running(self) -> Bool { @is_in_cycle() or @queued > 0 }
 
+pub fn Press.is_studying(self) -> Bool { @study?.state == :running }
+
+// The settings for a cycle that starts now. A study lays its value over the technicians' settings
+// and never changes them, so there's nothing to put back when it ends.
+fn recipe_due(own: Recipe, latest: Study?) -> Recipe {
+  if latest is some(study) and study.state is :running {
+    own.changed([study.change()])
+  } else {
+    own
+  }
+}
+
 pub fn Press.phase(self) -> Phase {
   match @stage {
     :between_cycles if @queued == 0 => :idle
@@ -148,12 +163,19 @@ pub fn Press.report(self, number: Int?) -> read Report? {
 }
 
 // Makes all of the changes now, or holds them until the cycle under way has ended.
-pub fn Press.set(edit self, changes: [Change]) {
-  claim @next_recipe == (old @next_recipe).changed(changes)
+pub fn Press.set(edit self, changes: [Change]) fails Refusal {
+  claim fails == (old self).is_studying()
+  claim if fails {
+    identical(self, old self)
+  } else {
+    @next_recipe == (old @next_recipe).changed(changes)
+  }
+
   claim if (old self).is_in_cycle() {
     identical(self, Press { ..old self, next_recipe: @next_recipe })
   }
 
+  if @is_studying() { fail Refusal.studying }
   @next_recipe = @next_recipe.changed(changes)
   if @stage is :between_cycles {
     @recipe = @next_recipe
@@ -171,15 +193,41 @@ pub fn Press.switch_heaters(edit self, is_on: Bool) fails Refusal {
 
 // Adds cycles to the queue. They start once the barrel has soaked.
 pub fn Press.run(edit self, cycles: Order) fails Refusal {
-  claim fails == not old @barrel.is_heating
+  claim fails == (not old @barrel.is_heating or (old self).is_studying())
   claim if fails { identical(self, old self) } else { @queued == old @queued + cycles }
 
   if not @barrel.is_heating { fail Refusal.heaters_off }
+  if @is_studying() { fail Refusal.studying }
   @queued += cycles
 }
 
-// Empties the queue. A cycle under way goes on to its end, so that its cups are counted.
-pub fn Press.stop(edit self) { @queued = 0 }
+// Queues all of the study's cycles, and puts its first value in force.
+pub fn Press.start_study(edit self, plan: Plan) fails Refusal {
+  claim fails == (not old @barrel.is_heating or (old self).is_running())
+  claim if fails {
+    identical(self, old self)
+  } else {
+    @study == Study(plan) and @queued == plan.cycles()
+  }
+
+  if not @barrel.is_heating { fail Refusal.heaters_off }
+  if @is_running() { fail Refusal.running }
+  @study = Study(plan)
+  @queued = plan.cycles()
+  @recipe = recipe_due(@next_recipe, @study)
+  @barrel.aim(@recipe)
+}
+
+// Empties the queue. A cycle under way goes on to its end, so that its cups are counted, and a
+// study ends with it.
+pub fn Press.stop(edit self) {
+  @queued = 0
+  if @stage is :between_cycles and edit @study is some(study) {
+    study.stop()
+    @recipe = @next_recipe
+    @barrel.aim(@recipe)
+  }
+}
 
 // For an instructor: starts a leak, and leaves the press and its technicians to notice.
 pub fn Press.damage_valve(edit self) { @valve.damage() }
@@ -251,14 +299,19 @@ fn Press.eject(edit self) {
     diagnosis: @monitor.diagnosis(),
   })
 
+  if edit @study is some(study) and study.state is :running {
+    study.record()
+    if @queued == 0 { study.stop() }
+  }
+
   @stage = :between_cycles
-  @recipe = @next_recipe
+  @recipe = recipe_due(@next_recipe, @study)
   @barrel.aim(@recipe)
 }
 
 fn Press.after_set(self, changes: [Change]) -> Press {
   var press = self
-  press.set(changes)
+  press.set(changes) catch _ {}
   press
 }
 

@@ -1,4 +1,4 @@
-import ./helpers { Dials, changes, run_out, soaked_press }
+import ./helpers { Dials, changes, plan_of, recipe_with, run_out, soaked_press }
 import ./inspection { Defect }
 import ./mold { Cavity }
 
@@ -117,4 +117,77 @@ test "whatever technicians do, the counts match the cups that came out" (actions
       expect counts.of(:reject(defect)) == verdicts.count(verdict => verdict == :reject(defect))
     }
   }
+}
+
+// Starts a study of two shots at each of 200, 230 and 260 °C, which soaks before each value.
+fn studying_press() -> Press {
+  var press = soaked_press("hold_time=3")
+  press.start_study(plan_of("front_temp=200 front_temp=260", 30, settle: 1, shots: 1))
+  press
+}
+
+fn Press.advance_to_shot(edit self, number: Int) {
+  while @tally.shots < number { @advance() }
+}
+
+test "a study makes each value's shots in turn, and then the setting is back" {
+  var press = studying_press()
+  expect press.recipe == recipe_with("hold_time=3 front_temp=200") and press.queued == 6
+
+  press.advance_to_shot(2)
+  expect press.recipe == recipe_with("hold_time=3 front_temp=230") and press.phase() is :soaking
+
+  press.advance_to(:idle)
+  expect press.reports.map(report => report.shot.recipe)
+    == [200, 200, 230, 230, 260, 260].map(heat => recipe_with("hold_time=3 front_temp={heat}"))
+  expect press.study?.state == :done and press.recipe == recipe_with("hold_time=3")
+}
+
+test "a stop ends a study with the cycle under way, and it's done only if that was its last" {
+  var press = studying_press()
+  number = each(1..=6)
+  press.advance_to_shot(number - 1)
+  press.advance_to(each(:charging, :ejecting))
+  press.stop()
+  expect press.is_studying() and press.recipe != recipe_with("hold_time=3")
+  expect press.run(1) fails :studying
+
+  press.advance_to(:idle)
+  expect press.tally.shots == number and press.recipe == recipe_with("hold_time=3")
+  expect press.study?.state == if number == 6 { :done } else { :stopped }
+}
+
+test "a stop between cycles ends a study at once, and leaves a finished one done" {
+  var press = studying_press()
+  made = each(0..=6)
+  press.advance_to_shot(made)
+  press.stop()
+  expect press.phase() is :idle and press.recipe == recipe_with("hold_time=3")
+  expect press.study?.state == if made == 6 { :done } else { :stopped }
+}
+
+test "a stopped study doesn't spoil the soak for a value that it will never run" {
+  var press = soaked_press("")
+  press.start_study(plan_of("front_temp=235 front_temp=285", 50, settle: 0, shots: 1))
+  press.advance_to(:filling)
+  press.stop()
+  press.advance_to(:idle)
+  expect press.barrel.is_soaked()
+}
+
+test "nothing else may disturb a study, and the press is free again after it" {
+  var press = studying_press()
+  press.advance_to(each(:soaking, :starting, :cooling))
+  before = press
+  expect press.set(changes("cool_time=4")) fails :studying
+  expect press.run(1) fails :studying
+  expect press.start_study(plan_of("cool_time=4 cool_time=6", 1, 0, 1)) fails :running
+  expect press.switch_heaters(false) fails :running
+  expect press.replace_valve() fails :running
+  expect press == before
+
+  press.advance_to(:idle)
+  press.set(changes("cool_time=4"))
+  run_out(edit press, 1)
+  expect press.reports[6].shot.recipe == recipe_with("hold_time=3 cool_time=4")
 }

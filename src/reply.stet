@@ -37,6 +37,7 @@ pub fn refusal(reason: Refusal) -> Text {
   error(reason.name, match reason {
     :heaters_off => "the screw won't turn in a cold barrel, so send `heat on` first"
     :running => "send `stop`, and `wait` for the cycle to end"
+    :studying => "`wait` for the study to end, or send `stop`"
   })
 }
 
@@ -54,7 +55,7 @@ pub fn settings(press: Press) -> Text {
   listing(Setting.all.map(setting => {
     value = press.recipe.value(setting)
     next = press.next_recipe.value(setting)
-    pending = if next == value { "" } else { " next={number(next)}" }
+    pending = if next == value or press.is_studying() { "" } else { " next={number(next)}" }
     "setting {setting.name}={number(value)} unit={setting.unit} range={range(setting)}{pending}"
   }))
 }

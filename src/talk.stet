@@ -56,7 +56,7 @@ fn carry_out(edit connection: listener.Connection, request: Command) -> Text {
 
   match request {
     :set(changes) => shared_state.change(Floor, (press, _) => {
-      press.set(changes)
+      press.set(changes) catch refusal { return reply.refusal(refusal) }
       reply.accepted(press)
     })
     :heat(is_on) => shared_state.change(Floor, (press, _) => {
