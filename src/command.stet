@@ -1,4 +1,5 @@
 // Reads a line of the protocol as a command.
+import ./plan { Plan, Scored, Settling, default_settle, default_shots }
 import ./press { Order }
 import ./recipe { Change, Setting, Value }
 
@@ -8,6 +9,7 @@ pub type Command =
   | heat(is_on: Bool)
   | status
   | run(Order)
+  | start_study(Plan)
   | stop
   | wait
   | counts
@@ -23,12 +25,15 @@ pub type View = cups | curve | plot
 
 pub type BadCommand = unknown_command | usage(Verb) | unknown_setting | bad_value(Setting)
 
+const study_usage = "study NAME FROM TO STEP [settle=N] [shots=N]"
+
 pub table Verb | usage: Str             | purpose: Str {
   set          | "set NAME=VALUE ..."   | "change settings, all or none"
   settings     | "settings"             | "list the settings and their ranges"
   heat         | "heat on|off"          | "switch the barrel's heaters"
   status       | "status"               | "show what the press is doing, and its temperatures"
   run          | "run [1..1000000]"     | "order that many more cycles, or one"
+  study        | study_usage            | "try 2 to 25 values of a setting"
   stop         | "stop"                 | "finish the cycle under way, and cancel the rest"
   wait         | "wait"                 | "show each shot as it comes out, until the press is idle"
   counts       | "counts"               | "count each cavity's cups by verdict"
@@ -62,6 +67,8 @@ pub fn parse(line: Str) -> Command fails BadCommand {
     (:status, []) => :status
     (:run, []) => :run(1)
     (:run, [cycles]) => :run(parse_order(cycles) else fail BadCommand.usage(verb))
+    (:study, [name, from, to, step, ..]) =>
+      :start_study(parse_plan(name, from, to, step, arguments[4..]))
     (:stop, []) => :stop
     (:wait, []) => :wait
     (:counts, []) => :counts
@@ -90,7 +97,32 @@ fn parse_shot_number(verb: Verb, arguments: [Str]) -> Int? fails BadCommand {
 
 fn parse_change(word: Str) -> Change fails BadCommand {
   (name, some(number)) = word.cut('=') else fail BadCommand.usage(:set)
+  parse_setting(name, number)
+}
+
+fn parse_setting(name: Str, number: Str) -> Change fails BadCommand {
   setting = Setting.from_name(name) else fail BadCommand.unknown_setting
   value = Value.read(number) else fail BadCommand.bad_value(setting)
   Change.of(setting, value) else fail BadCommand.bad_value(setting)
+}
+
+fn parse_plan(name: Str, from: Str, to: Str, step: Str, options: [Str]) -> Plan fails BadCommand {
+  (first, last) = (parse_setting(name, from), parse_setting(name, to))
+  stride = Value.read(step) else fail BadCommand.usage(:study)
+  (settle, shots) = parse_study_options(options) else fail BadCommand.usage(:study)
+  Plan.of(first, last, stride, settle, shots) else fail BadCommand.usage(:study)
+}
+
+fn parse_study_options(words: [Str]) -> (Settling, Scored)? {
+  var settle: Settling? = none, shots: Scored? = none
+  for word in words {
+    (name, some(number)) = word.cut('=') else return none
+    match name {
+      "settle" if settle is none => settle = try Settling.of(try number.to_int())
+      "shots" if shots is none => shots = try Scored.of(try number.to_int())
+      else => return none
+    }
+  }
+
+  (settle else default_settle, shots else default_shots)
 }

@@ -29,3 +29,48 @@ expect parse("run {each("0", "-1", "1000001", "2.5", "1 2")}") fails :usage(:run
 expect parse("shot") == :show(:cups, none)
 expect parse("curve 12") == :show(:curve, 12)
 expect parse("plot {each("0", "last", "1 2", "99999999999999999999")}") fails :usage(:plot)
+
+fn study_options(written: Str) -> (Int, Int)? {
+  :start_study(plan) = parse("study cool_time 0 10 5 {written}") else return none
+  (plan.settle, plan.shots)
+}
+
+test "a study's options may be left out, and come in either order" {
+  expect study_options("") == (10, 5)
+  expect study_options("settle=0") == (0, 5)
+  expect study_options("shots=1") == (10, 1)
+  expect study_options("settle=100 shots=7") == (100, 7)
+  expect study_options("shots=100 settle=7") == (7, 100)
+}
+
+test "a study's option is known, in range and given once" {
+  expect study_options(
+    each(
+      "settle=-1",
+      "settle=101",
+      "shots=0",
+      "shots=101",
+      "shots=2.5",
+      "shots=",
+      "shots",
+      "5",
+      "runs=5",
+      "shots=5 shots=5",
+      "settle=10 shots=2 settle=10",
+    )
+  ) fails :usage(:study)
+}
+
+expect parse("study cool_time {each("", "0", "0 10")}") fails :usage(:study)
+
+expect parse("study cool_time 0 10 {each("0", "-5", "0.55", "big", "shots=5")}") fails :usage(
+  :study
+)
+
+expect parse("study cool_time {each("-1 10", "0 60.1", "0.05 10", "0 ten")} 5") fails :bad_value(
+  :cool_time
+)
+
+// The first fault is the one that's reported.
+expect parse("study colour 0 61 0") fails :unknown_setting
+expect parse("study cool_time 0 61 0 shots=0") fails :bad_value(:cool_time)

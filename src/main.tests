@@ -46,6 +46,7 @@ test "the press explains its commands and its defects" with scenarios {
   with_server(() => {
     help = send("ann", "help")
     expect help.contains("command heat on|off ")
+    expect help.contains("command study NAME FROM TO STEP [settle=N] [shots=N] ")
     expect help.contains(" explain each defect, its cures and the risk\n")
     expect send("ann", "defects").contains("defect flash     raise=clamp_force risk=burn ")
   })
@@ -307,5 +308,71 @@ test "a shutdown doesn't wait for an idle client, or for a run" with scenarios {
     send_sigterm()
     expect since.exit_codes() == [0]
     expect checkpoint().at - since.at < 1000
+  })
+}
+
+// Each of the ticket's studies starts on a new press, just after `heat on`.
+fn with_heating_press(scenario: fn()) {
+  with_server(() => {
+    expect send("ann", "heat on") == "ok\n"
+    scenario()
+  })
+}
+
+test "a study holds the settings against every connection until it's stopped" with scenarios {
+  with_heating_press(() => {
+    before = send("bob", "settings")
+    expect send("ann", "study front_temp 190 290 25") == "ok phase=soaking shots=0 queued=75\n"
+    during = before.replace("front_temp=235", "front_temp=190")
+    expect send("bob", "settings") == during
+
+    for connection in ["ann", "bob"] {
+      expect send(connection, "set cool_time=4").starts_with("error studying:")
+      expect send(connection, "run").starts_with("error studying:")
+      expect send(connection, "study cool_time 4 6 1").starts_with("error running:")
+    }
+
+    expect send("bob", "settings") == during
+    expect send("bob", "stop") == "ok phase=idle shots=0 queued=0\n"
+    expect send("bob", "settings") == before
+  })
+}
+
+test "a study that is refused changes nothing" with scenarios {
+  with_heating_press(() => {
+    before = send("ann", "settings")
+    expect send("ann", "study colour 1 2 1").starts_with("error unknown_setting:")
+    expect send("ann", "study cool_time 0 61 5").starts_with("error bad_value:")
+    for rest in ["0 10 0", "5 5 1", "0 25 1", "0 10 5 shots=0"] {
+      expect send("ann", "study cool_time {rest}").starts_with("error usage:")
+    }
+
+    _ = send("ann", "run")
+    expect send("ann", "study cool_time 0 10 5").starts_with("error running:")
+    expect send("ann", "stop\nheat off") == "ok phase=idle shots=0 queued=0\nok\n"
+    expect send("ann", "study cool_time 0 10 5").starts_with("error heaters_off:")
+    expect send("ann", "settings") == before
+    expect send("ann", "status").starts_with("press phase=idle shots=0 queued=0 ")
+  })
+}
+
+test "a study goes on after its technician has left, and its shots are ordinary" with scenarios {
+  with_heating_press(() => {
+    _ = send("ann", "study hold_pressure 300 500 100 settle=1 shots=1")
+    close("ann")
+    shots = send_and_wait("bob", "")
+    expect shots.count("shot ") == 6
+    expect shots == send("bob", "history").replace("ok\n", "ok phase=idle shots=6 queued=0\n")
+    expect send("bob", "counts").contains("total shots=6 good=36 ")
+  })
+}
+
+test "when a study races with a run or another study, exactly one is refused" with scenarios {
+  with_heating_press(() => {
+    lines = ["study cool_time 4 6 1", each("run", "study hold_time 2 3 1")]
+    replies = simulate(only: [], () => tasks.map_index(2, at => send("client-{at}", lines[at])))
+    accepted = replies.filter_map(answer => answer.strip_prefix("ok ")?.trim())
+    expect accepted.size == 1 and replies.count(answer => answer.starts_with("error")) == 1
+    expect send("ann", "status").starts_with("press {accepted[0]} ")
   })
 }

@@ -53,6 +53,7 @@ pub fn handle_connection(edit connection: listener.Connection) {
 // Returns the reply, or for `wait` the end of it.
 fn carry_out(edit connection: listener.Connection, request: Command) -> Text {
   claim before Press.set(_, changes) { request is :set(asked) and asked == changes }
+  claim before Press.start_study(_, plan) { request is :start_study(asked) and asked == plan }
 
   match request {
     :set(changes) => shared_state.change(Floor, (press, _) => {
@@ -65,6 +66,10 @@ fn carry_out(edit connection: listener.Connection, request: Command) -> Text {
     })
     :run(cycles) => shared_state.change(Floor, (press, _) => {
       press.run(cycles) catch refusal { return reply.refusal(refusal) }
+      reply.ok_with_progress(press)
+    })
+    :start_study(plan) => shared_state.change(Floor, (press, _) => {
+      press.start_study(plan) catch refusal { return reply.refusal(refusal) }
       reply.ok_with_progress(press)
     })
     :stop => shared_state.change(Floor, (press, tx) => {
