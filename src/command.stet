@@ -14,6 +14,7 @@ pub type Command =
   | wait
   | counts
   | history
+  | show_study
   | show(View, shot: Int?)  // With no number, it shows the latest shot.
   | damage_valve
   | replace_valve
@@ -33,7 +34,7 @@ pub table Verb | usage: Str             | purpose: Str {
   heat         | "heat on|off"          | "switch the barrel's heaters"
   status       | "status"               | "show what the press is doing, and its temperatures"
   run          | "run [1..1000000]"     | "order that many more cycles, or one"
-  study        | study_usage            | "try 2 to 25 values of a setting"
+  study        | study_usage            | "try 2 to 25 values; `study` alone shows the latest study"
   stop         | "stop"                 | "finish the cycle under way, and cancel the rest"
   wait         | "wait"                 | "show each shot as it comes out, until the press is idle"
   counts       | "counts"               | "count each cavity's cups by verdict"
@@ -67,6 +68,7 @@ pub fn parse(line: Str) -> Command fails BadCommand {
     (:status, []) => :status
     (:run, []) => :run(1)
     (:run, [cycles]) => :run(parse_order(cycles) else fail BadCommand.usage(verb))
+    (:study, []) => :show_study
     (:study, [name, from, to, step, ..]) =>
       :start_study(parse_plan(name, from, to, step, arguments[4..]))
     (:stop, []) => :stop

@@ -61,6 +61,7 @@ test "a study's option is known, in range and given once" {
   ) fails :usage(:study)
 }
 
+expect parse("study") == :show_study
 expect parse("study cool_time {each("", "0", "0 10")}") fails :usage(:study)
 
 expect parse("study cool_time 0 10 {each("0", "-5", "0.55", "big", "shots=5")}") fails :usage(

@@ -2,6 +2,7 @@
 import tasks
 import server/scenarios { checkpoint, close, send_sigterm, wait, write_bytes, write_bytes_until }
 import ./helpers { Dials }
+import ./inspection { Defect }
 import ./recipe { Setting }
 import ./reply
 
@@ -335,6 +336,7 @@ test "a study holds the settings against every connection until it's stopped" wi
     expect send("bob", "settings") == during
     expect send("bob", "stop") == "ok phase=idle shots=0 queued=0\n"
     expect send("bob", "settings") == before
+    expect send("bob", "study") == "study setting=front_temp state=stopped\nok\n"
   })
 }
 
@@ -353,6 +355,7 @@ test "a study that is refused changes nothing" with scenarios {
     expect send("ann", "study cool_time 0 10 5").starts_with("error heaters_off:")
     expect send("ann", "settings") == before
     expect send("ann", "status").starts_with("press phase=idle shots=0 queued=0 ")
+    expect send("ann", "study").starts_with("error no_study:")
   })
 }
 
@@ -374,5 +377,98 @@ test "when a study races with a run or another study, exactly one is refused" wi
     accepted = replies.filter_map(answer => answer.strip_prefix("ok ")?.trim())
     expect accepted.size == 1 and replies.count(answer => answer.starts_with("error")) == 1
     expect send("ann", "status").starts_with("press {accepted[0]} ")
+  })
+}
+
+// Returns the reply to `study`, without the counts that are 0.
+fn read_study() -> Text {
+  var shown = send("ann", "study")
+  for verdict in ["good"] + Defect.all.map(defect => defect.name) {
+    shown = shown.replace(" {verdict}=0 ", " ")
+  }
+
+  shown
+}
+
+// Runs a study that has this many cycles to its end, and reads it.
+fn finish_study(arguments: Str, cycles: Int) -> Text {
+  expect send("ann", "study {arguments}").ends_with(" queued={cycles}\n")
+  expect send_and_wait("ann", "").count("shot ") == cycles
+  read_study()
+}
+
+test "a study scores every value, even by shots that the history has dropped" with scenarios {
+  with_heating_press(() => {
+    expect finish_study("hold_pressure 100 700 100", cycles: 105) == """
+      study setting=hold_pressure state=done
+      step value=100 shots=5 short=5 sink=25 good_per_hour=0 valve=sound
+      step value=200 shots=5 sink=30 good_per_hour=0 valve=sound
+      step value=300 shots=5 good=30 good_per_hour=1648 valve=sound
+      step value=400 shots=5 good=30 good_per_hour=1636 valve=sound
+      step value=500 shots=5 good=30 good_per_hour=1636 valve=sound
+      step value=600 shots=5 good=10 flash=10 crack=10 good_per_hour=541 valve=sound
+      step value=700 shots=5 flash=30 good_per_hour=0 valve=sound
+      ok
+
+      """
+
+    expect send("ann", "study").contains(
+      "\nstep value=600 shots=5 good=10 short=0 flash=10 crack=10 burn=0 streak=0 unmelt=0 warp=0"
+        + " sink=0 flow_mark=0 good_per_hour=541 valve=sound\n"
+    )
+    expect send("ann", "counts").contains("total shots=105 ")
+    expect send("ann", "shot 105").contains(" hold_pressure=700 ")
+    expect send("ann", "settings").contains(" hold_pressure=400 ")
+  })
+}
+
+test "a study that goes down lists its steps in the order in which they ran" with scenarios {
+  with_heating_press(() => {
+    expect finish_study("cool_time 20 0 5", cycles: 75) == """
+      study setting=cool_time state=done
+      step value=20 shots=5 good=5 crack=25 good_per_hour=127 valve=sound
+      step value=15 shots=5 good=30 good_per_hour=931 valve=sound
+      step value=10 shots=5 good=30 good_per_hour=1186 valve=sound
+      step value=5 shots=5 good=30 good_per_hour=1636 valve=sound
+      step value=0 shots=5 warp=30 good_per_hour=0 valve=sound
+      ok
+
+      """
+  })
+}
+
+test "a study runs on the technician's other settings, and leaves them" with scenarios {
+  with_heating_press(() => {
+    _ = send("ann", "set clamp_force=1000")
+    steps = finish_study("hold_pressure 300 500 100", cycles: 45).lines().map(line => "{line}")
+    expect steps[1].starts_with("step value=300 shots=5 good=25 flash=5 good_per_hour=")
+    expect steps[2].starts_with("step value=400 shots=5 good=20 flash=10 good_per_hour=")
+    expect steps[3].starts_with("step value=500 shots=5 flash=30 good_per_hour=")
+
+    listed = send("ann", "settings")
+    expect listed.contains(" clamp_force=1000 ") and listed.contains(" hold_pressure=400 ")
+  })
+}
+
+test "each step has the valve's diagnosis at its latest shot" with scenarios {
+  with_heating_press(() => {
+    _ = send("ann", "valve damage")
+    shown = finish_study("clamp_force 1500 1600 100 settle=0 shots=3", cycles: 6)
+    steps = shown.lines().filter(line => line.starts_with("step "))
+    expect steps.size == 2 and steps.all(step => step.contains(" shots=3 good=18 good_per_hour="))
+    expect steps[0].ends_with(" valve=suspect") and steps[1].ends_with(" valve=leaking")
+  })
+}
+
+test "the latest study is shown until another is accepted" with scenarios {
+  with_heating_press(() => {
+    shown = finish_study("hold_time 2.5 3 0.5 settle=0 shots=1", cycles: 2)
+    expect shown.contains("\nstep value=2.5 ") and shown.contains("\nstep value=3 ")
+    _ = send_and_wait("ann", "set hold_time=0\nrun 2")
+    _ = send("ann", "stop\nvalve replace\nheat off\nstudy cool_time 4 6 1\nstudy cool_time 4 4 1")
+    expect read_study() == shown
+
+    _ = send("ann", "heat on\nstudy cool_time 4 6 1")
+    expect read_study() == "study setting=cool_time state=running\nok\n"
   })
 }

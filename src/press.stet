@@ -292,15 +292,11 @@ fn Press.eject(edit self) {
   @tally.record(shot.cups)
   @monitor.observe(shot.cushion_shortfall())
   if @reports.size >= shots_kept { @reports.remove(0) }
-  @reports.push(Report {
-    number: @tally.shots,
-    cycle_time: @clock - @cycle_start,
-    shot,
-    diagnosis: @monitor.diagnosis(),
-  })
+  (cycle_time, diagnosis) = (@clock - @cycle_start, @monitor.diagnosis())
+  @reports.push(Report { number: @tally.shots, cycle_time, shot, diagnosis })
 
   if edit @study is some(study) and study.state is :running {
-    study.record()
+    study.record(shot.cups, cycle_time, diagnosis)
     if @queued == 0 { study.stop() }
   }
 

@@ -191,3 +191,13 @@ test "nothing else may disturb a study, and the press is free again after it" {
   run_out(edit press, 1)
   expect press.reports[6].shot.recipe == recipe_with("hold_time=3 cool_time=4")
 }
+
+test "a cycle that a stop lets finish is scored if it was due to be" {
+  var press = studying_press()
+  (number, scored) = each((1, [0, 0, 0]), (2, [1, 0, 0]), (3, [1, 0, 0]), (4, [1, 1, 0]))
+  press.advance_to_shot(number - 1)
+  press.advance_to(:filling)
+  press.stop()
+  press.advance_to(:idle)
+  expect press.study?.steps.map(step => step.tally.shots) == scored
+}

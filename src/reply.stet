@@ -9,6 +9,7 @@ import ./plot
 import ./press { Press, Refusal, Report }
 import ./recipe { Setting, Value }
 import ./remedy { Adjustment }
+import ./study { Step }
 
 pub const greeting = "ok cup molding press, `help` lists the commands\n"
 
@@ -103,7 +104,7 @@ pub fn counts(press: Press) -> Text {
     "cavity {cavity.number()} {by_verdict(verdict => tally.counts(cavity).of(verdict))}"
   })
 
-  totals = by_verdict(verdict => Cavity.all.sum(cavity => tally.counts(cavity).of(verdict)))
+  totals = by_verdict(verdict => tally.total(verdict))
   lines.push("total shots={tally.shots} {totals}")
   listing(lines)
 }
@@ -114,6 +115,28 @@ fn by_verdict(count: fn(Verdict) -> Int) -> Text {
 }
 
 pub fn history(press: Press) -> Text { listing(press.reports.map(report => summary(report))) }
+
+pub fn study(press: Press) -> Text {
+  latest = press.study else return error("no_study", "`help` shows how to start one")
+  var lines: List<Text> = ["study setting={latest.plan.setting.name} state={latest.state.name}"]
+  for step in latest.steps {
+    if step.tally.shots > 0 { lines.push(step_line(step)) }
+  }
+
+  listing(lines)
+}
+
+fn step_line(step: Step) -> Text {
+  fields = [
+    "value={number(step.value)}",
+    "shots={step.tally.shots}",
+    by_verdict(verdict => step.tally.total(verdict)),
+    "good_per_hour={step.good_per_hour()}",
+    "valve={step.diagnosis.name}",
+  ]
+
+  "step {fields.join(" ")}"
+}
 
 pub fn show(press: Press, view: View, shot_number: Int?) -> Text {
   report = press.report(shot_number)

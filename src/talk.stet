@@ -90,6 +90,7 @@ fn carry_out(edit connection: listener.Connection, request: Command) -> Text {
     :status => shared_state.read(Floor, press => reply.status(press))
     :counts => shared_state.read(Floor, press => reply.counts(press))
     :history => shared_state.read(Floor, press => reply.history(press))
+    :show_study => shared_state.read(Floor, press => reply.study(press))
     :show(view, shot) => shared_state.read(Floor, press => reply.show(press, view, shot))
     :defects => reply.defects()
     :help => reply.help()

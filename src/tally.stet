@@ -41,6 +41,10 @@ pub fn Tally.new() -> Tally { Tally {} }
 
 pub fn Tally.counts(self, cavity: Cavity) -> Counts { @cavities[Int(cavity)] }
 
+pub fn Tally.total(self, verdict: Verdict) -> Int {
+  Cavity.all.sum(cavity => @counts(cavity).of(verdict))
+}
+
 pub fn Tally.record(edit self, cups: [Cup; cavity_count]) {
   claim adds_one_shot(old self, self, cups)
 
