@@ -336,7 +336,7 @@ test "a study holds the settings against every connection until it's stopped" wi
     expect send("bob", "settings") == during
     expect send("bob", "stop") == "ok phase=idle shots=0 queued=0\n"
     expect send("bob", "settings") == before
-    expect send("bob", "study") == "study setting=front_temp state=stopped\nok\n"
+    expect send("bob", "study") == "study setting=front_temp state=stopped\nwindow none\nok\n"
   })
 }
 
@@ -408,6 +408,7 @@ test "a study scores every value, even by shots that the history has dropped" wi
       step value=500 shots=5 good=30 good_per_hour=1636 valve=sound
       step value=600 shots=5 good=10 flash=10 crack=10 good_per_hour=541 valve=sound
       step value=700 shots=5 flash=30 good_per_hour=0 valve=sound
+      window low=300 high=500 below=sink above=flash
       ok
 
       """
@@ -431,6 +432,7 @@ test "a study that goes down lists its steps in the order in which they ran" wit
       step value=10 shots=5 good=30 good_per_hour=1186 valve=sound
       step value=5 shots=5 good=30 good_per_hour=1636 valve=sound
       step value=0 shots=5 warp=30 good_per_hour=0 valve=sound
+      window low=5 high=15 below=warp above=crack
       ok
 
       """
@@ -444,6 +446,7 @@ test "a study runs on the technician's other settings, and leaves them" with sce
     expect steps[1].starts_with("step value=300 shots=5 good=25 flash=5 good_per_hour=")
     expect steps[2].starts_with("step value=400 shots=5 good=20 flash=10 good_per_hour=")
     expect steps[3].starts_with("step value=500 shots=5 flash=30 good_per_hour=")
+    expect steps[4] == "window none"
 
     listed = send("ann", "settings")
     expect listed.contains(" clamp_force=1000 ") and listed.contains(" hold_pressure=400 ")
@@ -469,6 +472,43 @@ test "the latest study is shown until another is accepted" with scenarios {
     expect read_study() == shown
 
     _ = send("ann", "heat on\nstudy cool_time 4 6 1")
-    expect read_study() == "study setting=cool_time state=running\nok\n"
+    expect read_study() == "study setting=cool_time state=running\nwindow none\nok\n"
+  })
+}
+
+test "without settling shots, a mold that has yet to warm gives too wide a window" with scenarios {
+  with_heating_press(() => {
+    expect finish_study("coolant_temp 35 60 15 shots=1 settle=0", cycles: 2)
+      .ends_with("\nwindow low=35 high=50 below=untried above=untried\nok\n")
+  })
+}
+
+test "settling shots let the mold warm before a value is scored" with scenarios {
+  with_heating_press(() => {
+    shown = finish_study("coolant_temp 35 60 15", cycles: 30)
+    expect shown.contains("\nstep value=50 shots=5 good=5 warp=25 good_per_hour=")
+    expect shown.ends_with("\nwindow low=35 high=35 below=untried above=warp\nok\n")
+  })
+}
+
+test "a study soaks before each new heat, which costs nothing from its rate" with scenarios {
+  with_heating_press(() => {
+    _ = send("ann", "study front_temp 190 290 25")
+    var soaks = List<Int>()
+    while not read_study().contains("state=done") {
+      status = send("bob", "status")
+      for made in 0..75 {
+        if status.contains("phase=soaking shots={made} ") { soaks.push_unique(made) }
+      }
+
+      expect not send("bob", "settings").contains("next=")
+      wait(10s)
+    }
+
+    expect soaks == [0, 15, 30, 45, 60]
+    shown = read_study()
+    expect shown.contains("\nstep value=240 shots=5 good=30 good_per_hour=1636 ")
+    expect shown.contains("\nstep value=265 shots=5 good=30 good_per_hour=1636 ")
+    expect shown.ends_with("\nwindow low=240 high=265 below=flow_mark above=streak\nok\n")
   })
 }

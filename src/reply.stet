@@ -10,6 +10,7 @@ import ./press { Press, Refusal, Report }
 import ./recipe { Setting, Value }
 import ./remedy { Adjustment }
 import ./study { Step }
+import ./window { Window }
 
 pub const greeting = "ok cup molding press, `help` lists the commands\n"
 
@@ -123,6 +124,7 @@ pub fn study(press: Press) -> Text {
     if step.tally.shots > 0 { lines.push(step_line(step)) }
   }
 
+  lines.push(window_line(window.find(latest)))
   listing(lines)
 }
 
@@ -136,6 +138,12 @@ fn step_line(step: Step) -> Text {
   ]
 
   "step {fields.join(" ")}"
+}
+
+fn window_line(found: Window?) -> Text {
+  Window { low, high, below, above } = found else return "window none"
+  sides = "below={below?.name else "untried"} above={above?.name else "untried"}"
+  "window low={number(low)} high={number(high)} {sides}"
 }
 
 pub fn show(press: Press, view: View, shot_number: Int?) -> Text {
