@@ -1,11 +1,13 @@
-// Runs the built server at its top speed, with its longest shots, for a hundred clients at once.
-// PROGRAM is its path, and PORT is a free port.
+// Runs the built server at its top speed, with its longest shots, for a hundred clients at once,
+// and then with its largest study. PROGRAM is its path, and PORT is a free port.
 import exec
 import net
 import settings
 import unix
 
 const longest_shots = "set shot_size=100 transfer=0 inject_speed=20 hold_time=10 cool_time=0"
+const quickest_shots = "set shot_size=50 screw_speed=300 inject_speed=200 hold_time=0"
+const largest_study = "study clamp_force 2500 1300 50 settle=100 shots=100"
 
 fn main() {
   program = Env.get("PROGRAM") else panic("PROGRAM isn't set")
@@ -29,6 +31,12 @@ fn main() {
   totals = read_to_end(open(port, "history\ncounts"))
   if totals.count("\nshot ") != 100 { panic("the history isn't the latest hundred shots") }
   if cups_per_cavity(totals) != List.filled(6, 120) { panic("the counts don't add up") }
+
+  study = read_to_end(open(port, "{quickest_shots}\n{largest_study}\nwait\nstudy\nsettings"))
+  if not study.contains("ok phase=idle shots=5120 ") { panic("the study lacks a cycle") }
+  if not study.contains(" state=done\n") { panic("the study isn't done") }
+  if study.count(" shots=100 good=") != 25 { panic("a value lacks a scored shot") }
+  if not study.contains("setting clamp_force=1500 ") { panic("the setting isn't back") }
 
   // On Windows, :term is a kill.
   stopped = exec.stop(server, :term, 10s)
