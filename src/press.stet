@@ -5,7 +5,7 @@ import ./plan { Plan }
 import ./recipe { Change, Recipe }
 import ./screw { Screw }
 import ./shot { Shot }
-import ./study { Study }
+import ./study { Study, scores_one_shot }
 import ./tally { Tally, adds_one_shot }
 import ./valve { Diagnosis, Monitor, Valve }
 
@@ -112,6 +112,42 @@ pub type Press {
       @monitor == old @monitor
     }
   }
+
+  // A study's shots are made with the value that it has reached, and the technicians' other
+  // settings.
+  claim if @study is some(study) and study.state is :running {
+    study.is_recipe_of(study.steps[study.at], @recipe, @next_recipe)
+  }
+
+  // It scores each of them once, when it comes out, and nothing else changes its scores.
+  claim every method except [start_study] {
+    if old @study is some(before) {
+      @study is some(after)
+        and after.plan == before.plan
+        and if before.state is :running and old @stage is :molding(shot, _) and not @is_in_cycle() {
+          scores_one_shot(before, after, shot.cups)
+        } else {
+          after.steps == before.steps
+        }
+    } else {
+      @study is none
+    }
+  }
+
+  // However a study ends, it leaves the settings that it found. It can't outlast its cycles.
+  claim every method {
+    if not (old self).is_studying() and @is_studying() { @next_recipe == old @recipe }
+  }
+  claim every method {
+    if (old self).is_studying() {
+      @next_recipe == old @next_recipe and if not @is_studying() { @recipe == @next_recipe }
+    }
+  }
+  claim if @is_studying() { @is_running() }
+  claim @queued >= 0
+
+  // Outside a study, the settings between cycles are exactly the technicians' own.
+  claim if @stage is :between_cycles and not @is_studying() { @recipe == @next_recipe }
 
 pub fn Press.new() -> Press {
   claim not result.valve.is_damaged()
@@ -266,7 +302,7 @@ fn Press.pass_time(edit self) {
 }
 
 fn Press.start_cycle(edit self) {
-  require @stage is :between_cycles, @barrel.is_soaked()
+  require @stage is :between_cycles, @barrel.is_soaked(), @queued > 0
 
   @queued -= 1
   @cycles_started += 1

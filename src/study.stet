@@ -2,8 +2,8 @@
 import ./inspection { Cup }
 import ./mold { cavity_count }
 import ./plan { Plan }
-import ./recipe { Change, Value }
-import ./tally { Tally }
+import ./recipe { Change, Recipe, Setting, Value }
+import ./tally { Tally, adds_one_shot }
 import ./valve { Diagnosis }
 
 pub type State = running | done | stopped
@@ -30,6 +30,18 @@ pub type Study {
   pub readonly made: Int = 0,  // how many shots have been made with that value
 }
   claim 0 <= @at < @steps.size == @plan.changes.size
+  claim every at, step in @steps { step.value == @plan.changes[at].value }
+
+  // Each value gets the plan's shots, of which only those after settling are scored.
+  claim if @state is :done {
+    @at == @steps.size - 1 and @made == @plan.settle + @plan.shots
+  } else {
+    0 <= @made < @plan.settle + @plan.shots
+  }
+  claim every at, step in @steps {
+    step.tally.shots
+      == if at < @at { @plan.shots } else if at == @at { max(@made - @plan.settle, 0) } else { 0 }
+  }
 
 pub fn Study.new(plan: Plan) -> Study {
   Study { plan, steps: plan.changes.map(change => Step { value: change.value }) }
@@ -46,6 +58,7 @@ pub fn Study.record(
   diagnosis: Diagnosis,
 ) {
   require @state is :running
+  claim scores_one_shot(old self, self, cups)
 
   if @made >= @plan.settle {
     edit step = @steps[@at]
@@ -68,4 +81,23 @@ pub fn Study.record(
 // Ends the study, unless it has ended already.
 pub fn Study.stop(edit self) {
   if @state is :running { @state = :stopped }
+}
+
+// Whether a recipe has this step's value, and the technicians' own for every other setting.
+pub spec fn Study.is_recipe_of(self, step: Step, recipe: Recipe, own: Recipe) -> Bool {
+  every setting: Setting {
+    recipe.value(setting) == if setting == @plan.setting { step.value } else { own.value(setting) }
+  }
+}
+
+// Whether `after` is `before` with these cups added once, to the value that it had reached, unless
+// that was still settling.
+pub spec fn scores_one_shot(before: Study, after: Study, cups: [Cup; cavity_count]) -> Bool {
+  after.steps.size == before.steps.size and every at, step in before.steps {
+    if at == before.at and before.made >= before.plan.settle {
+      adds_one_shot(step.tally, after.steps[at].tally, cups)
+    } else {
+      after.steps[at] == step
+    }
+  }
 }
