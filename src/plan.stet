@@ -24,6 +24,17 @@ pub type Plan {
 pub fn Plan.of(from: Change, to: Change, step: Value, settle: Settling, shots: Scored) -> Plan? {
   require from.setting == to.setting
 
+  // The values start at `from`, are a step apart, and go as far as they can without passing `to`.
+  spec span = (to.value - from.value).abs()
+  claim (result is not none) == (0 < step <= span < step * 25)
+  claim if result is some(plan) {
+    step * (plan.changes.size - 1) <= span < step * plan.changes.size
+      and every at, change in plan.changes {
+        change.value
+          == if from.value < to.value { from.value + step * at } else { from.value - step * at }
+      }
+  }
+
   if step <= 0 { return none }
   count = (to.value - from.value).abs().units / step.units + 1
   if not (min_values <= count <= max_values) { return none }

@@ -27,8 +27,13 @@ fn passes(step: Step, shots_due: Int) -> Bool {
 
 // Returns the start and end of the longest unbroken run of passes, and of equal runs the first.
 fn longest_run(passed: [Bool]) -> (Int, Int) {
+  claim is_longest_run(passed, result.0, result.1, up_to: passed.size)
+
   var start = 0, end = 0, run_start = 0
   for at, has_passed in passed {
+    invariant is_longest_run(passed, start, end, up_to: at)
+    invariant is_run(passed, run_start, at) and (run_start == 0 or not passed[run_start - 1])
+
     if not has_passed {
       run_start = at + 1
     } else if at + 1 - run_start > end - start {
@@ -40,8 +45,30 @@ fn longest_run(passed: [Bool]) -> (Int, Int) {
   (start, end)
 }
 
+spec fn is_run(passed: [Bool], start: Int, end: Int) -> Bool {
+  0 <= start <= end <= passed.size and every at in start..end { passed[at] }
+}
+
+spec fn is_longest_run(passed: [Bool], start: Int, end: Int, up_to: Int) -> Bool {
+  is_run(passed, start, end) and end <= up_to and every from in 0..up_to {
+    every to in from + 1..up_to + 1 {
+      if is_run(passed, from, to) {
+        to - from < end - start or (to - from == end - start and start <= from)
+      }
+    }
+  }
+}
+
 // A tie goes to the first in the table of defects. Returns none if there are no rejects.
 fn commonest_defect(tally: Tally) -> Defect? {
+  claim (result is none) == every defect: Defect { tally.total(:reject(defect)) <= 0 }
+  claim if result is some(main) {
+    every other: Defect {
+      spec lead = tally.total(:reject(main)) - tally.total(:reject(other))
+      lead > 0 or (lead == 0 and Int(main) <= Int(other))
+    }
+  }
+
   var commonest: Defect? = none, most = 0
   for defect in Defect.all {
     count = tally.total(:reject(defect))
