@@ -31,6 +31,7 @@ fn longest_run(passed: [Bool]) -> (Int, Int) {
 
   var start = 0, end = 0, run_start = 0
   for at, has_passed in passed {
+    // It has the best run so far, and the start of the run that reaches this point.
     invariant is_longest_run(passed, start, end, up_to: at)
     invariant is_run(passed, run_start, at) and (run_start == 0 or not passed[run_start - 1])
 
