@@ -36,6 +36,32 @@ If cups are spoiled, ask `defects`. Each defect's line has its usual cure, and i
     cure streak lower=rear_temp risk=unmelt
     cure streak lower=middle_temp risk=unmelt
 
+## Finding a setting's window
+
+Every setting has a *window*, with one defect below it and another above. A study finds it for you, and then puts the setting back. This one starts on a new press, just after `heat on`:
+
+    > study hold_pressure 200 600 100
+    ok phase=soaking shots=0 queued=75
+    > wait
+    shot 1 cycle=13.7 cushion=11.48 valve=sound cups=sink,sink,sink,sink,sink,sink
+    ...
+    ok phase=idle shots=75 queued=0
+    > study
+    study setting=hold_pressure state=done
+    step value=200 shots=5 good=0 short=0 flash=0 crack=0 burn=0 streak=0 unmelt=0 warp=0 sink=30 flow_mark=0 good_per_hour=0 valve=sound
+    step value=300 shots=5 good=30 short=0 flash=0 crack=0 burn=0 streak=0 unmelt=0 warp=0 sink=0 flow_mark=0 good_per_hour=1648 valve=sound
+    step value=400 shots=5 good=30 short=0 flash=0 crack=0 burn=0 streak=0 unmelt=0 warp=0 sink=0 flow_mark=0 good_per_hour=1636 valve=sound
+    step value=500 shots=5 good=30 short=0 flash=0 crack=0 burn=0 streak=0 unmelt=0 warp=0 sink=0 flow_mark=0 good_per_hour=1636 valve=sound
+    step value=600 shots=5 good=10 short=0 flash=10 crack=10 burn=0 streak=0 unmelt=0 warp=0 sink=0 flow_mark=0 good_per_hour=541 valve=sound
+    window low=300 high=500 below=sink above=flash
+    ok
+
+- A study has 2 to 25 values, which go up or down and never pass TO. The first shots at a value can mislead, so the press makes `settle` shots that aren't scored (0 to 100, or 10 if you leave it out), and then `shots` that are (1 to 100, or 5).
+- It needs an idle press with its heaters on. While it runs, `settings` shows the value in force, and `set` and `run` get `error studying`. `stop` ends it once any cycle under way has finished.
+- `state` is `running`, then `done` if every shot was made, or else `stopped`. Each value that has a scored shot has a `step`. Its `good_per_hour` leaves out soaking, and its `valve` is the diagnosis at its latest scored shot.
+- A value passes once all of its scored shots are made, with every cup good. The window is the longest unbroken run of those, and of equal runs the lowest. If no value passes, the line is `window none`.
+- `below` and `above` are the commonest defect at the next value on each side, and a tie goes to the first in `defects`. They're `untried` if there's no such value, or it has no scored reject yet.
+
 ## Protocol
 
 A command is one line. Its reply is any number of lines of data, and then a line that begins with `ok` or `error CODE:`. Units are °C, bar, mm, kN, grams and the press's seconds.
@@ -47,7 +73,9 @@ A command is one line. Its reply is any number of lines of data, and then a line
 | `heat on`, `heat off` | Switches the barrel's heaters |
 | `status` | Shows the phase, the temperatures, the soak that's left and the valve's diagnosis |
 | `run [N]` | Orders one more cycle, or up to a million. They start once the barrel has soaked |
-| `stop` | Lets the cycle under way finish, and cancels the rest |
+| `study NAME FROM TO STEP [settle=N] [shots=N]` | Starts a study of one setting |
+| `study` | Shows the latest study, even while it runs. Before the first, it gives `error no_study` |
+| `stop` | Lets the cycle under way finish, and cancels the rest of a run or a study |
 | `wait` | Sends a line for each shot that comes out from now on, until the press is idle |
 | `counts` | Counts each cavity's cups by verdict |
 | `history` | Lists the latest 100 shots |
@@ -68,7 +96,11 @@ The proofs are about the press's state and the commands that reach it. They stop
 - A valve that nobody has damaged is always diagnosed as `sound`, whatever the settings. That's because the cushion is worked out as the charge less what went into the cups or past the valve.
 - Three shots in a row whose cushion is found to be over 1 mm short raise the `leaking` alarm, and only a new valve clears it. Measuring how short it is, from the cups' weight, is only tested.
 - No setting is ever outside its range.
-- A `set` is accepted only if every one of its words is, and a line that can't be read as a command never reaches the press. A refused `run`, `heat off` or `valve replace` leaves the press as it was.
+- A `set` is accepted only if every one of its words is, and a line that can't be read as a command never reaches the press. A refused `set`, `run`, `study`, `heat off` or `valve replace` leaves the press as it was.
+- Every shot of a study is made with the value that the study has reached, and with your other settings. Once that value has had its settling shots, each cup is added once to its counts, and nothing else changes a study's counts. Each value gets all of its shots before the next, and a study is `done` exactly when the last value has.
+- However a study ends, the settings in force are then those that it found. It never outlasts its cycles, and `set` and `run` are refused until it ends.
+- A study's values start at FROM, are STEP apart, and go as far as they can without passing TO. They're accepted exactly when STEP is above 0 and there are 2 to 25.
+- The window's run is the longest, and the first of equal ones, and a side's defect is the commonest, and the first in a tie. Which values pass, putting them in rising order and picking the two neighbors are only tested.
 
 ## What's only tested
 
@@ -78,9 +110,10 @@ The proofs are about the press's state and the commands that reach it. They stop
 - That every cure in `defects` turns some recipe that has its defect into six good cups, and brings on its risk at the end of the setting's range.
 - That a leak does shorten the cushion by enough to raise the alarm, within 30 shots on settings that fill the mold. On a shot that barely starts to fill it, it may never do so.
 - That a curve covers the whole of filling and packing and has every peak that `shot` reports, and that `plot` draws even the briefest spike.
+- The reply to `study`, including each step's rate and diagnosis. It's compared with a plain model that works from the shots themselves, in generated studies with stops and refused commands. That a study which nobody stops ends as `done` is only tested, too.
 - That the barrel reaches its temperature, that a cycle finishes, and that the press's clock keeps pace with the real one.
 - The protocol: what each word of a command means, that a valid `set` is accepted, the replies, and several technicians at once.
 
 ## The code
 
-In src/, `talk`, `command` and `reply` are the protocol, and `floor` shares the press and keeps its time. `press` has the cycle and its rules. `barrel`, `screw`, `valve` and `mold` are its parts, `molding` and `part` work out a shot, `inspection` judges the cups, `remedy` has the cures for their defects, and `tally` counts them.
+In src/, `talk`, `command` and `reply` are the protocol, and `floor` shares the press and keeps its time. `press` has the cycle and its rules. `barrel`, `screw`, `valve` and `mold` are its parts, `molding` and `part` work out a shot, `inspection` judges the cups, `remedy` has the cures for their defects, and `tally` counts them. `plan` has a study's values, `study` scores them, and `window` finds the window.
