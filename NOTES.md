@@ -1,7 +1,7 @@
 # Notes
 
 ## Open questions
-None.
+- Should a `purge` wait for the soak? The ticket has it done at once on an idle press, but it turns the screw, which rule 2 forbids until the barrel has soaked. For now it's refused until then, so after a large change of heat the technician has to watch `soak_left` in `status`.
 
 ## Rules that must always hold
 1. A cycle runs from start to end on one set of settings. Whatever I change meanwhile takes effect together, for the next.
@@ -14,6 +14,7 @@ None.
 8. Every cure that `defects` lists can work, and brings on the defect that it warns of if I take it too far.
 9. A study scores each value only by shots that were made with it and with my other settings, and scores each of their cups once.
 10. However a study ends, it leaves my settings as it found them.
+11. A purge makes no cups, and changes none of my counts, scores or settings.
 
 ## Other rules
 - Settings may cap or offset each other, and no cup is spoiled by decree. For example, `inject_pressure=630` leaves faint flow marks, and `inject_speed=200` cures them for free, because the pressure limit keeps the ram far below that speed.
@@ -28,14 +29,16 @@ None.
 - A damaged valve leaks more with each shot, for 50 shots. A sound one doesn't leak or wear.
 - Held changes take effect as the cycle ends, whether or not another is queued. If one setting is given twice, the later value wins.
 - A change that leaves a zone more than 10 °C from its setting, either way, starts the soak again. A run pauses between cycles, and goes on by itself.
-- `run` and a new study are refused while the heaters are off. `heat off`, `valve replace` and a new study are refused with `running` while a cycle is under way or queued, and so throughout a study.
+- `run`, `purge` and a new study are refused while the heaters are off. `heat off`, `valve replace`, `purge` and a new study are refused with `running` while a cycle is under way or queued, and so throughout a study.
+- On an idle press whose heaters are on, `purge` is refused with `not_soaked` until the barrel has soaked. A malformed `purge` is `usage`, whatever the state of the press.
+- A purge's charge is made as a cycle's is, so it adds a little to `revolutions` even if the last cushion is already over `shot_size`. No time passes, so the melt doesn't spoil meanwhile, and only the fresh melt changes its temperature.
 - A run or a study goes on if the technician who ordered it disconnects.
 - A `study` with one to three arguments is `usage`. Otherwise its words are checked from left to right, and the first fault is the one reported. A malformed line gets its own error even during a study, and not `studying` or `running`.
 - After `stop`, a study is still `running`, and still refuses `set` and `run`, until the cycle under way has ended. If that was its last cycle, it's `done`. No later value comes into force.
 - A study's values, and the setting that it puts back, reach the barrel as a `set` would. So a step of 10 °C or less may not soak again, and then only the settling shots give the zone time to get there. The barrel may have to soak again after a study, even one that was stopped before its first shot.
 - A study counts each cup under its main defect. A value that has only some of its scored shots doesn't pass, but its rejects do name `below` or `above`.
 - `wait` holds back its connection's later commands, so stop a long run from another connection. A client that falls more than 100 shots behind is sent `skipped shots=N`.
-- The press has no random variation. Melt that sits in a hot barrel spoils, within hours at the standard heat, and further shots flush it out. Any one zone near 300 °C spoils it during a run.
+- The press has no random variation. Melt that sits in a hot barrel spoils, within hours at the standard heat, and further shots or a purge flush it out. Any one zone near 300 °C spoils it during a run.
 - A rear or middle zone under 200 °C leaves more unmelted. Back pressure over 120 bar thins the melt, which then flashes sooner. A screw slower than 60 rpm leaves cold spots, which show as flow marks.
 - An injection pressure over 1500 bar jolts the mold toward flash, even if the nozzle never reaches it. Holding for long after the gates have frozen cracks the cups. Coolant under 12 °C makes the mold sweat, which leaves flow marks.
 - Cooling for over 15 s makes a cup crack more easily, even in a warm mold. A shot size over 80 mm weakens the hold pressure, by 4% for each mm. A very fast fill burns the cups even if it slows before the rim.
