@@ -14,8 +14,9 @@ pub const shots_kept = 100
 const ejection_time = 1.5s
 
 pub type Phase = idle | soaking | starting | charging | filling | packing | cooling | ejecting
-pub type Refusal = heaters_off | running | studying
+pub type Refusal = heaters_off | not_soaked | running | studying
 pub type Order = Int where 1 <= it <= 1_000_000
+pub type Charges = Int where 1 <= it <= 20
 
 // A cycle that has ended.
 pub data Report { number: Int, cycle_time: Duration, shot: Frozen<Shot>, diagnosis: Diagnosis }
@@ -73,9 +74,12 @@ pub type Press {
     }
   }
 
-  // The screw turns only in a cycle, and the barrel is soaked throughout every cycle.
-  claim every method {
+  // The screw turns only in a cycle or a purge, and never before the barrel has soaked.
+  claim every method except [purge] {
     if old @stage is :between_cycles { identical(@screw.revolutions, old @screw.revolutions) }
+  }
+  claim every method {
+    if old @barrel.soaked_for < 5m { identical(@screw.revolutions, old @screw.revolutions) }
   }
 
   claim if @stage is not :between_cycles { @barrel.is_soaked() }
@@ -275,6 +279,20 @@ pub fn Press.replace_valve(edit self) fails Refusal {
   if @is_running() { fail Refusal.running }
   @valve = Valve()
   @monitor = Monitor()
+}
+
+// Flushes the barrel with fresh melt, into a waste tray. It takes no time on the press's clock.
+pub fn Press.purge(edit self, charges: Charges) fails Refusal {
+  claim fails == ((old self).is_running() or old @barrel.soaked_for < 5m)
+  claim if fails { identical(self, old self) } else { @screw.position == 0.0 }
+
+  // It makes no cups, and changes no count, score or setting: nothing but the screw and its melt.
+  claim identical(self, Press { ..old self, screw: @screw })
+
+  if @is_running() { fail Refusal.running }
+  if not @barrel.is_heating { fail Refusal.heaters_off }
+  if not @barrel.is_soaked() { fail Refusal.not_soaked }
+  for _ in 0..charges { @screw.purge(@recipe, @barrel) }
 }
 
 // Lets one tick pass.

@@ -93,7 +93,7 @@ test "the standard settings make only good cups, and the latest hundred reports 
   expect press.reports.map(report => report.number) == List.filled_by(100, at => at + 4)
 }
 
-type Action = set(Dials) | heat(Bool) | run | stop | pass(ticks: u8)
+type Action = set(Dials) | heat(Bool) | run | stop | purge(Charges) | pass(ticks: u8)
 
 test "whatever technicians do, the counts match the cups that came out" (actions: List<Action>) {
   var press = soaked_press("")
@@ -103,6 +103,7 @@ test "whatever technicians do, the counts match the cups that came out" (actions
       :heat(is_on) => press.switch_heaters(is_on) catch :running {}
       :run => press.run(2) catch :heaters_off {}
       :stop => press.stop()
+      :purge(charges) => press.purge(charges) catch :running | :heaters_off | :not_soaked {}
       :pass(ticks) => press.pass(tick * Int(ticks))
     }
   }
@@ -184,6 +185,7 @@ test "nothing else may disturb a study, and the press is free again after it" {
   expect press.start_study(plan_of("cool_time=4 cool_time=6", 1, 0, 1)) fails :running
   expect press.switch_heaters(false) fails :running
   expect press.replace_valve() fails :running
+  expect press.purge(1) fails :running
   expect press == before
 
   press.advance_to(:idle)
@@ -200,4 +202,79 @@ test "a cycle that a stop lets finish is scored if it was due to be" {
   press.stop()
   press.advance_to(:idle)
   expect press.study?.steps.map(step => step.tally.shots) == scored
+}
+
+// Checks that a purge turns the screw as a cycle's charge would, and leaves it empty.
+fn expect_charge_like_a_cycle(press: Press) {
+  var purged = copy press, cycled = copy press
+  purged.purge(1)
+  cycled.run(1)
+  cycled.advance_to(:filling)
+  expect purged.screw.revolutions == cycled.screw.revolutions
+  expect purged.screw.position == 0.0
+}
+
+test "a purge tops up the screw as a cycle does" (last: Dials, next: Dials) {
+  var press = soaked_press("")
+  press.set(last.changes())
+  run_out(edit press, 1)
+  press.set(next.changes())
+  while not press.barrel.is_soaked() { press.advance() }
+  expect_charge_like_a_cycle(press)
+}
+
+test "a purge tops up as a cycle does even when the cushion is more than a charge" {
+  var press = soaked_press("shot_size=100 inject_pressure=200 hold_time=0")
+  run_out(edit press, 1)
+  press.set(changes("shot_size=50"))
+  expect press.screw.position > 50.0
+  expect_charge_like_a_cycle(press)
+}
+
+test "a purge is its charges one by one, and changes only the screw" (charges: Charges) {
+  var press = studying_press()
+  press.damage_valve()
+  press.advance_to(:idle)
+  while not press.barrel.is_soaked() { press.advance() }
+
+  var at_once = copy press, one_by_one = copy press
+  at_once.purge(charges)
+  for _ in 0..charges { one_by_one.purge(1) }
+  expect at_once == one_by_one and at_once.screw != press.screw
+  expect at_once == Press { ..press, screw: at_once.screw }
+}
+
+test "a purge flushes out as much spoiled melt as a cycle's charge does" {
+  var press = soaked_press("screw_speed={each(30, 300)} shot_size={each(50, 100)} front_temp=300")
+  press.set(changes("front_temp=235"))
+  while not press.barrel.is_soaked() { press.advance() }
+
+  var purged = copy press, cycled = copy press
+  purged.purge(1)
+  run_out(edit cycled, 1)
+  expect purged.screw.melt.degraded < 0.85 * press.screw.melt.degraded
+
+  // The cycle's melt spoils a trace more, in the time that its charge takes.
+  expect 0.0 <= cycled.reports[0].shot.melt.degraded - purged.screw.melt.degraded < 0.001
+}
+
+test "a purge can't turn the screw until the barrel has soaked, from cold or for a new heat" {
+  var press = Press()
+  expect press.purge(1) fails :heaters_off
+  press.switch_heaters(true)
+  for heat in [235, 300, 235] {
+    press.set(changes("front_temp={heat}"))
+    revolutions = press.screw.revolutions
+    while not press.barrel.is_soaked() {
+      expect press.purge(1) fails :not_soaked
+      press.advance()
+    }
+
+    expect press.screw.revolutions == revolutions
+    press.purge(1)
+    expect press.screw.revolutions == revolutions + 9.75  // a whole charge
+  }
+
+  press.switch_heaters(false)  // The barrel is still hot.
+  expect press.purge(1) fails :heaters_off
 }

@@ -38,6 +38,7 @@ pub fn bad_command(problem: BadCommand) -> Text {
 pub fn refusal(reason: Refusal) -> Text {
   error(reason.name, match reason {
     :heaters_off => "the screw won't turn in a cold barrel, so send `heat on` first"
+    :not_soaked => "the screw won't turn until the barrel has soaked, so see soak_left in `status`"
     :running => "send `stop`, and `wait` for the cycle to end"
     :studying => "`wait` for the study to end, or send `stop`"
   })

@@ -28,7 +28,7 @@ pub type Screw {
   pub readonly revolutions: F64 = 0.0,
   pub readonly melt: Melt,
 }
-  claim every method except [turn] { identical(@revolutions, old @revolutions) }
+  claim every method except [turn, purge] { identical(@revolutions, old @revolutions) }
 
 pub fn Screw.new(temperature: F64) -> Screw { Screw { melt: Melt { temperature } } }
 
@@ -70,6 +70,16 @@ pub fn Screw.turn(edit self, recipe: Recipe, barrel: Barrel) {
 
 // Leaves the screw where an injection ended.
 pub fn Screw.discharge(edit self, cushion: F64) { @position = cushion }
+
+// Makes one charge, by the same turns as a cycle would, and pushes all of it out as waste.
+pub fn Screw.purge(edit self, recipe: Recipe, barrel: Barrel) {
+  proved require barrel.soaked_for >= 5m
+  proved require every zone: Zone { barrel.temperature(zone) > melting_point }
+
+  @turn(recipe, barrel)  // A cycle turns once even if the last cushion is a whole charge.
+  while not @is_charged(recipe) { @turn(recipe, barrel) }
+  @discharge(0.0)
+}
 
 // The temperature that the melt would settle at. The last zone that it passes counts most.
 fn wall_heat(barrel: Barrel) -> F64 {
