@@ -1,6 +1,6 @@
 // Reads a line of the protocol as a command.
 import ./plan { Plan, Scored, Settling, default_settle, default_shots }
-import ./press { Order }
+import ./press { Charges, Order }
 import ./recipe { Change, Setting, Value }
 
 pub type Command =
@@ -12,6 +12,7 @@ pub type Command =
   | start_study(Plan)
   | stop
   | wait
+  | purge(Charges)
   | counts
   | history
   | show_study
@@ -26,6 +27,7 @@ pub type View = cups | curve | plot
 
 pub type BadCommand = unknown_command | usage(Verb) | unknown_setting | bad_value(Setting)
 
+const default_charges = 10
 const study_usage = "study NAME FROM TO STEP [settle=N] [shots=N]"
 
 pub table Verb | usage: Str             | purpose: Str {
@@ -37,6 +39,7 @@ pub table Verb | usage: Str             | purpose: Str {
   study        | study_usage            | "try 2 to 25 values; `study` alone shows the latest study"
   stop         | "stop"                 | "finish the cycle under way, and cancel the rest"
   wait         | "wait"                 | "show each shot as it comes out, until the press is idle"
+  purge        | "purge [1..20]"        | "flush the barrel with that many charges, or 10"
   counts       | "counts"               | "count each cavity's cups by verdict"
   history      | "history"              | "list the latest shots, a line each"
   shot         | "shot [NUMBER]"        | "show a shot's settings, readings and cups"
@@ -73,6 +76,8 @@ pub fn parse(line: Str) -> Command fails BadCommand {
       :start_study(parse_plan(name, from, to, step, arguments[4..]))
     (:stop, []) => :stop
     (:wait, []) => :wait
+    (:purge, []) => :purge(default_charges)
+    (:purge, [charges]) => :purge(parse_charges(charges) else fail BadCommand.usage(verb))
     (:counts, []) => :counts
     (:history, []) => :history
     (:shot, _) => :show(:cups, parse_shot_number(verb, arguments))
@@ -88,6 +93,8 @@ pub fn parse(line: Str) -> Command fails BadCommand {
 }
 
 fn parse_order(word: Str) -> Order? { Order.of(try word.to_int()) }
+
+fn parse_charges(word: Str) -> Charges? { Charges.of(try word.to_int()) }
 
 fn parse_shot_number(verb: Verb, arguments: [Str]) -> Int? fails BadCommand {
   match arguments {

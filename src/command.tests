@@ -26,6 +26,11 @@ expect parse("run") == :run(1)
 expect parse("run 1000000") == :run(1_000_000)
 expect parse("run {each("0", "-1", "1000001", "2.5", "1 2")}") fails :usage(:run)
 
+expect parse("purge") == :purge(10)
+expect parse("purge 1") == :purge(1)
+expect parse("purge 20") == :purge(20)
+expect parse("purge {each("0", "-1", "21", "99999999999999999999")}") fails :usage(:purge)
+
 expect parse("shot") == :show(:cups, none)
 expect parse("curve 12") == :show(:curve, 12)
 expect parse("plot {each("0", "last", "1 2", "99999999999999999999")}") fails :usage(:plot)

@@ -48,6 +48,7 @@ test "the press explains its commands and its defects" with scenarios {
     help = send("ann", "help")
     expect help.contains("command heat on|off ")
     expect help.contains("command study NAME FROM TO STEP [settle=N] [shots=N] ")
+    expect help.contains("command purge [1..20] ")
     expect help.contains(" explain each defect, its cures and the risk\n")
     expect send("ann", "defects").contains("defect flash     raise=clamp_force risk=burn ")
   })
@@ -510,5 +511,122 @@ test "a study soaks before each new heat, which costs nothing from its rate" wit
     expect shown.contains("\nstep value=240 shots=5 good=30 good_per_hour=1636 ")
     expect shown.contains("\nstep value=265 shots=5 good=30 good_per_hour=1636 ")
     expect shown.ends_with("\nwindow low=240 high=265 below=flow_mark above=streak\nok\n")
+  })
+}
+
+// Each of the ticket's purges starts on a new press that has made one shot.
+fn with_one_shot(scenario: fn()) {
+  with_heating_press(() => {
+    expect send_and_wait("ann", "run").ends_with("ok phase=idle shots=1 queued=0\n")
+    scenario()
+  })
+}
+
+test "a purge is no shot, and leaves the next cycle a whole charge to make" with scenarios {
+  with_one_shot(() => {
+    before = send("ann", "counts\nhistory\nsettings")
+    expect send("ann", "purge 2") == "ok charges=2\n"
+    status = send("ann", "status")
+    expect status.contains(" shots=1 ") and status.contains(" revolutions=28.0 ")
+    expect send("ann", "counts\nhistory\nsettings") == before
+
+    shots = send_and_wait("ann", "run 2").lines().filter(line => line.starts_with("shot "))
+    expect shots.size == 2 and shots.all(line => line.ends_with(" valve=sound cups={six("good")}"))
+    expect shots[0].starts_with("shot 2 cycle=13.7 ") and shots[1].starts_with("shot 3 cycle=13.2 ")
+  })
+}
+
+test "a purge uses the settings in force" with scenarios {
+  with_one_shot(() => {
+    _ = send("ann", "purge 2\nset shot_size=50")
+    expect send("ann", "purge 3") == "ok charges=3\n"
+    expect send("ann", "status").contains(" revolutions=49.0 ")
+  })
+}
+
+test "a purge clears spoiled melt, if it has enough charges" with scenarios {
+  with_one_shot(() => {
+    for heat in [300, 235] {
+      expect send_and_wait("ann", "set front_temp={heat}\nrun").contains(" cups={six("streak")}\n")
+    }
+
+    (line, charges, verdict, good, streaked) =
+      each(("purge", 10, "good", 12, 12), ("purge 1", 1, "streak", 6, 18))
+
+    expect send("ann", line) == "ok charges={charges}\n"
+    expect send_and_wait("ann", "run").contains(" cups={six(verdict)}\n")
+    expect send("ann", "counts")
+      .contains("total shots=4 good={good} short=0 flash=0 crack=0 burn=0 streak={streaked} ")
+  })
+}
+
+test "a purge doesn't clear the valve's alarm" with scenarios {
+  with_one_shot(() => {
+    _ = send_and_wait("ann", "valve damage\nrun 20")
+    expect send("ann", "status").contains(" valve=leaking\n")
+    expect send("ann", "purge 20") == "ok charges=20\n"
+    status = send("ann", "status")
+    expect status.contains(" valve=leaking\n") and status.contains(" shots=21 ")
+  })
+}
+
+test "a purge is refused until a run has ended" with scenarios {
+  with_one_shot(() => {
+    _ = send("ann", "run 1000")
+    expect send("ann", "purge").starts_with("error running:")
+    expect send("ann", "purge 0").starts_with("error usage:")
+    _ = send_and_wait("ann", "stop")
+    expect send("ann", "purge") == "ok charges=10\n"
+  })
+}
+
+test "a purge is refused during a study, and leaves its scores afterward" with scenarios {
+  with_one_shot(() => {
+    _ = send("ann", "study hold_pressure 300 500 100")
+    expect send("ann", "purge").starts_with("error running:")
+    _ = send_and_wait("ann", "")
+    before = send("ann", "study")
+    expect before.contains(" state=done\n")
+    expect send("ann", "purge") == "ok charges=10\n"
+    expect send("ann", "study") == before
+  })
+}
+
+test "a malformed purge doesn't turn the screw" with scenarios {
+  with_one_shot(() => {
+    for rest in ["0", "21", "1.5", "all", "2 2"] {
+      expect send("ann", "purge {rest}") == "error usage: purge [1..20]\n"
+      expect send("ann", "status").contains(" revolutions=9.8 ")
+    }
+  })
+}
+
+test "a purge is refused until the barrel has soaked" with scenarios {
+  with_server(() => {
+    expect send("ann", "purge").starts_with("error heaters_off:")
+    _ = send("ann", "heat on")
+    expect send("ann", "purge").starts_with("error not_soaked:")
+    _ = send("ann", "run")
+    expect send("ann", "purge").starts_with("error running:")
+    _ = send("ann", "stop")
+    expect send("ann", "status").contains(" revolutions=0.0 ")
+
+    wait(70s)
+    expect send("ann", "purge") == "ok charges=10\n"
+    _ = send("ann", "set front_temp=200")
+    expect send("ann", "purge").starts_with("error not_soaked:")
+    expect send("ann", "status").contains(" revolutions=97.5 ")
+  })
+}
+
+test "a purge that races with a run is done whole before it, or refused" with scenarios {
+  with_soaked_press(() => {
+    _ = send("ann", "set cool_time=60")  // The cycle outlasts the race.
+    lines = ["purge 2", "run"]
+    replies = simulate(only: [], () => tasks.map_index(2, at => send("client-{at}", lines[at])))
+    has_purged = replies[0] == "ok charges=2\n"
+    expect has_purged or replies[0].starts_with("error running:")
+    expect send_and_wait("ann", "").contains(" cups=")
+    expect send("ann", "status").contains(" revolutions={if has_purged { 29.3 } else { 9.8 }} ")
   })
 }

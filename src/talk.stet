@@ -54,6 +54,7 @@ pub fn handle_connection(edit connection: listener.Connection) {
 fn carry_out(edit connection: listener.Connection, request: Command) -> Text {
   claim before Press.set(_, changes) { request is :set(asked) and asked == changes }
   claim before Press.start_study(_, plan) { request is :start_study(asked) and asked == plan }
+  claim before Press.purge(_, charges) { request is :purge(asked) and asked == charges }
 
   match request {
     :set(changes) => shared_state.change(Floor, (press, _) => {
@@ -76,6 +77,10 @@ fn carry_out(edit connection: listener.Connection, request: Command) -> Text {
       press.stop()
       tx.wake_all(floor.progressed)
       reply.ok_with_progress(press)
+    })
+    :purge(charges) => shared_state.change(Floor, (press, _) => {
+      press.purge(charges) catch refusal { return reply.refusal(refusal) }
+      "ok charges={charges}\n"
     })
     :damage_valve => {
       shared_state.change(Floor, (press, _) => press.damage_valve())

@@ -1,5 +1,6 @@
 // Runs the built server at its top speed, with its longest shots, for a hundred clients at once,
-// and then with its largest study. PROGRAM is its path, and PORT is a free port.
+// and then with its largest study and its largest purge.
+// PROGRAM is its path, and PORT is a free port.
 import exec
 import net
 import settings
@@ -8,6 +9,7 @@ import unix
 const longest_shots = "set shot_size=100 transfer=0 inject_speed=20 hold_time=10 cool_time=0"
 const quickest_shots = "set shot_size=50 screw_speed=300 inject_speed=200 hold_time=0"
 const largest_study = "study clamp_force 2500 1300 50 settle=100 shots=100"
+const largest_purge = "set shot_size=100 screw_speed=30 back_pressure=250\npurge 20"
 
 fn main() {
   program = Env.get("PROGRAM") else panic("PROGRAM isn't set")
@@ -37,6 +39,10 @@ fn main() {
   if not study.contains(" state=done\n") { panic("the study isn't done") }
   if study.count(" shots=100 good=") != 25 { panic("a value lacks a scored shot") }
   if not study.contains("setting clamp_force=1500 ") { panic("the setting isn't back") }
+
+  purge = read_to_end(open(port, "{largest_purge}\ncounts"))
+  if not purge.contains("\nok charges=20\n") { panic("the purge wasn't done") }
+  if cups_per_cavity(purge) != List.filled(6, 5120) { panic("the purge changed the counts") }
 
   // On Windows, :term is a kill.
   stopped = exec.stop(server, :term, 10s)
