@@ -36,6 +36,25 @@ If cups are spoiled, ask `defects`. Each defect's line has its usual cure, and i
     cure streak lower=rear_temp risk=unmelt
     cure streak lower=middle_temp risk=unmelt
 
+## Purging spoiled melt
+
+Overheated melt stays in the barrel after you've put the heat right, and streaks the next shots. Purge it, and you lose no more cups. **Let the barrel soak at the new heat first,** until `status` has `soak_left=0.0`, since the screw won't turn before that. Here, shot 2 was made at `front_temp=300`:
+
+    > set front_temp=235
+    ok effective=now
+    > purge
+    error not_soaked: the screw won't turn until the barrel has soaked, so see soak_left in `status`
+    ...
+    > purge
+    ok charges=10
+    > run
+    ok phase=starting shots=2 queued=1
+    > wait
+    shot 3 cycle=13.7 cushion=10.04 valve=sound cups=good,good,good,good,good,good
+    ok phase=idle shots=3 queued=0
+
+Each charge replaces only part of the melt, so purge again if the cups are still streaked. A purge takes no time and isn't a shot. It leaves the screw empty, so the next cycle has a whole charge to make.
+
 ## Finding a setting's window
 
 Every setting has a *window*, with one defect below it and another above. A study finds it for you, and then puts the setting back. This one starts on a new press, just after `heat on`:
@@ -77,6 +96,7 @@ A command is one line. Its reply is any number of lines of data, and then a line
 | `study` | Shows the latest study, even while it runs. Before the first, it gives `error no_study` |
 | `stop` | Lets the cycle under way finish, and cancels the rest of a run or a study |
 | `wait` | Sends a line for each shot that comes out from now on, until the press is idle |
+| `purge [N]` | Makes 1 to 20 charges, or 10, and pushes them into a waste tray. The press has to be idle, and its barrel soaked |
 | `counts` | Counts each cavity's cups by verdict |
 | `history` | Lists the latest 100 shots |
 | `shot [N]` | Shows the settings, readings and cups of shot N, or of the latest |
@@ -90,13 +110,14 @@ A command is one line. Its reply is any number of lines of data, and then a line
 The proofs are about the press's state and the commands that reach it. They stop short of the physics and of what the replies show, and they don't show that a call never panics.
 
 - A cycle's settings don't change while it runs. Its shot is what the model of the mold gives for those settings and for the press's own melt, steel and valve, and that shot is the one that's added to the history. Numbering it and finding it again are only tested. A change that is waiting has no effect on the cycle, and every one is in force before the next starts.
-- The screw turns only in a cycle, and only when every zone of the barrel has been heated to within 10 °C of its setting for five unbroken minutes on the press's clock. Every zone is then above the plastic's melting point. An ordered cycle starts as soon as the barrel has soaked.
+- The screw turns only in a cycle or a purge, and only when every zone of the barrel has been heated to within 10 °C of its setting for five unbroken minutes on the press's clock. Every zone is then above the plastic's melting point. An ordered cycle starts as soon as the barrel has soaked.
 - Each cycle that ends adds each of its six cups to one count, that of its own cavity and verdict, and nothing else changes the counts. So each cavity's counts add up to the number of shots.
 - A cup is good exactly when no defect was found in it. Otherwise its verdict is the first that was found, in the order of the table of defects.
 - A valve that nobody has damaged is always diagnosed as `sound`, whatever the settings. That's because the cushion is worked out as the charge less what went into the cups or past the valve.
 - Three shots in a row whose cushion is found to be over 1 mm short raise the `leaking` alarm, and only a new valve clears it. Measuring how short it is, from the cups' weight, is only tested.
 - No setting is ever outside its range.
-- A `set` is accepted only if every one of its words is, and a line that can't be read as a command never reaches the press. A refused `set`, `run`, `study`, `heat off` or `valve replace` leaves the press as it was.
+- A `set` is accepted only if every one of its words is, and a line that can't be read as a command never reaches the press. A refused `set`, `run`, `study`, `purge`, `heat off` or `valve replace` leaves the press as it was.
+- A purge changes nothing but the screw and its melt. So it makes no cups, and leaves the counts, the history, the latest study, the settings, the clock, the mold and the valve as they were. It's accepted exactly when the press is idle and its barrel has soaked, and it leaves the screw empty.
 - Every shot of a study is made with the value that the study has reached, and with your other settings. Once that value has had its settling shots, each cup is added once to its counts, and nothing else changes a study's counts. Each value gets all of its shots before the next, and a study is `done` exactly when the last value has.
 - However a study ends, the settings in force are then those that it found. It never outlasts its cycles, and `set` and `run` are refused until it ends.
 - A study's values start at FROM, are STEP apart, and go as far as they can without passing TO. They're accepted exactly when STEP is above 0 and there are 2 to 25.
@@ -111,6 +132,7 @@ The proofs are about the press's state and the commands that reach it. They stop
 - That a leak does shorten the cushion by enough to raise the alarm, within 30 shots on settings that fill the mold. On a shot that barely starts to fill it, it may never do so.
 - That a curve covers the whole of filling and packing and has every peak that `shot` reports, and that `plot` draws even the briefest spike.
 - The reply to `study`, including each step's rate and diagnosis. It's compared with a plain model that works from the shots themselves, in generated studies with stops and refused commands. That a study which nobody stops ends as `done` is only tested, too.
+- That a purge makes the charges that you asked for, each with as many revolutions and as much fresh melt as a cycle's, and that enough of them clear the streaks.
 - That the barrel reaches its temperature, that a cycle finishes, and that the press's clock keeps pace with the real one.
 - The protocol: what each word of a command means, that a valid `set` is accepted, the replies, and several technicians at once.
 
