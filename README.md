@@ -109,19 +109,20 @@ A command is one line. Its reply is any number of lines of data, and then a line
 
 The proofs are about the press's state and the commands that reach it. They stop short of the physics and of what the replies show, and they don't show that a call never panics.
 
-- A cycle's settings don't change while it runs. Its shot is what the model of the mold gives for those settings and for the press's own melt, steel and valve, and that shot is the one that's added to the history. Numbering it and finding it again are only tested. A change that is waiting has no effect on the cycle, and every one is in force before the next starts.
-- The screw turns only in a cycle or a purge, and only when every zone of the barrel has been heated to within 10 °C of its setting for five unbroken minutes on the press's clock. Every zone is then above the plastic's melting point. An ordered cycle starts as soon as the barrel has soaked.
+- A cycle's settings don't change while it runs. A change that is waiting has no effect on the cycle, and every one is in force before the next starts.
+- A cycle's shot is worked out from those settings and from the press's own melt, mold and valve, and that shot is the one that's added to the history. Numbering it and finding it again are only tested.
+- The screw turns only in a cycle or a purge, and only when every zone of the barrel has been heated to within 10 °C of its setting for five unbroken minutes on the press's clock. Every zone is then above the plastic's melting point. An ordered cycle starts as soon as `soak_left` reaches 0.
 - Each cycle that ends adds each of its six cups to one count, that of its own cavity and verdict, and nothing else changes the counts. So each cavity's counts add up to the number of shots.
 - A cup is good exactly when no defect was found in it. Otherwise its verdict is the first that was found, in the order of the table of defects.
 - A valve that nobody has damaged is always diagnosed as `sound`, whatever the settings. That's because the cushion is worked out as the charge less what went into the cups or past the valve.
 - Three shots in a row whose cushion is found to be over 1 mm short raise the `leaking` alarm, and only a new valve clears it. Measuring how short it is, from the cups' weight, is only tested.
 - No setting is ever outside its range.
 - A `set` is accepted only if every one of its words is, and a line that can't be read as a command never reaches the press. A refused `set`, `run`, `study`, `purge`, `heat off` or `valve replace` leaves the press as it was.
-- A purge changes nothing but the screw and its melt. So it makes no cups, and leaves the counts, the history, the latest study, the settings, the clock, the mold and the valve as they were. It's accepted exactly when the press is idle and its barrel has soaked, and it leaves the screw empty.
-- Every shot of a study is made with the value that the study has reached, and with your other settings. Once that value has had its settling shots, each cup is added once to its counts, and nothing else changes a study's counts. Each value gets all of its shots before the next, and a study is `done` exactly when the last value has.
+- A purge changes nothing but the screw and its melt. So it makes no cups, and leaves the counts, the history, the latest study, the settings, the clock, the mold and the valve as they were. It's accepted exactly when the press is idle and `soak_left` is 0, and it leaves the screw empty.
+- Every shot of a study is made with the value that the study has reached, and with your other settings. Each cup of a scored shot is added once to that value's counts, and nothing else changes them. Each value gets all of its scored shots before the next, and a study is `done` exactly when the last value has. That a value first gets its settling shots is only tested.
 - However a study ends, the settings in force are then those that it found. It never outlasts its cycles, and `set` and `run` are refused until it ends.
-- A study's values start at FROM, are STEP apart, and go as far as they can without passing TO. They're accepted exactly when STEP is above 0 and there are 2 to 25.
-- The window's run is the longest, and the first of equal ones, and a side's defect is the commonest, and the first in a tie. Which values pass, putting them in rising order and picking the two neighbors are only tested.
+- A study's values start at FROM, are STEP apart, and go as far as they can without passing TO. If FROM and TO are in the setting's range, the values are accepted exactly when STEP is above 0 and there are 2 to 25 of them.
+- The window is the longest unbroken run of values that pass, and `below` and `above` each name the commonest defect at one value. In both, a tie goes to the first. The rest is only tested: adding up the six cavities' rejects, deciding which values pass, putting them in rising order, and picking the value on each side.
 
 ## What's only tested
 
@@ -133,7 +134,7 @@ The proofs are about the press's state and the commands that reach it. They stop
 - That a curve covers the whole of filling and packing and has every peak that `shot` reports, and that `plot` draws even the briefest spike.
 - The reply to `study`, including each step's rate and diagnosis. It's compared with a plain model that works from the shots themselves, in generated studies with stops and refused commands. That a study which nobody stops ends as `done` is only tested, too.
 - That a purge makes the charges that you asked for, each with as many revolutions and as much fresh melt as a cycle's, and that enough of them clear the streaks.
-- That the barrel reaches its temperature, that a cycle finishes, and that the press's clock keeps pace with the real one.
+- That the barrel reaches its temperature, that `soak_left` then counts down to 0, that a cycle finishes, and that the press's clock keeps pace with the real one.
 - The protocol: what each word of a command means, that a valid `set` is accepted, the replies, and several technicians at once.
 
 ## The code
