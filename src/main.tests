@@ -630,3 +630,53 @@ test "a purge that races with a run is done whole before it, or refused" with sc
     expect send("ann", "status").contains(" revolutions={if has_purged { 29.3 } else { 9.8 }} ")
   })
 }
+
+// Makes the settings on a new press, and lets its barrel soak.
+fn with_press_soaked_at(written: Str, scenario: fn()) {
+  with_heating_press(() => {
+    expect send("ann", "set {written}") == "ok effective=now\n"
+    soak()
+    scenario()
+  })
+}
+
+fn soak() {
+  while not send("ann", "status").contains(" soak_left=0.0\n") { wait(1s) }
+}
+
+// Sends a purge and straight after it a `run`, and returns that shot's line.
+fn shot_after(purge: Str) -> Text {
+  answer = send_and_wait("ann", "{purge}\nrun")
+  expect answer.starts_with("ok charges=")
+  answer.lines().first_where(line => line.starts_with("shot ")) else panic("no shot came out")
+}
+
+test "low back pressure marks a cup after a purge, and `defects` has the cure" with scenarios {
+  with_press_soaked_at("back_pressure=20", () => {
+    expect shot_after("purge")
+      == "shot 1 cycle=13.1 cushion=10.05 valve=sound cups=good,good,good,good,good,flow_mark"
+    expect send("ann", "defects").contains("""
+      cure flow_mark raise=screw_speed risk=unmelt
+      cure flow_mark raise=back_pressure risk=flash
+      cure flow_mark raise=inject_pressure risk=flash
+      """)
+  })
+}
+
+test "more back pressure cures that flow mark, and too much flashes the cups" with scenarios {
+  with_press_soaked_at("back_pressure=20", () => {
+    expect shot_after("purge\nset back_pressure=80").ends_with(" cups={six("good")}")
+    expect cups_after_set("back_pressure=250") == six("flash")
+  })
+}
+
+test "a purge uncovers a warp from too much front heat, and `defects` has the cure" with scenarios {
+  with_press_soaked_at("front_temp=300", () => {
+    // These are sent together, since even a short pause would let the mold cool.
+    lines = "run 50\nwait\npurge\nrun\nwait\n"
+    _ = write_bytes_until("ann", lines, 5m, so_far => so_far.bytes().contains("idle shots=51 "))
+    expect send("ann", "shot 50").count(" verdict=streak ") == 6
+    expect send("ann", "shot 51").contains("\ncup 3 verdict=warp ")
+    expect send("ann", "defects").contains("\ncure warp lower=front_temp risk=flow_mark\n")
+  })
+}
