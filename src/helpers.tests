@@ -1,7 +1,7 @@
 import ./barrel { Barrel }
 import ./command
 import ./plan { Plan, Scored, Settling }
-import ./press { Order, Press }
+import ./press { Charges, Order, Press }
 import ./recipe { Change, Recipe, Setting, Value }
 
 // Reads changes that are written as a technician would, as in "hold_time=3 cool_time=8".
@@ -39,6 +39,20 @@ pub fn soaked_press(written: Str) -> Press {
 pub fn run_out(edit press: Press, cycles: Order) {
   press.run(cycles)
   while press.is_running() { press.advance() }
+}
+
+type Interval = Int where 1 <= it <= 50
+
+// A habit of purging: before the first shot, and again after every `interval` shots.
+pub data Purging { charges: Charges, interval: Interval }
+
+// Lets the barrel soak, and then runs out the cycles, with no pause around a purge.
+pub fn run_with_purges(edit press: Press, cycles: Order, purging: Purging?) {
+  while not press.barrel.is_soaked() { press.advance() }
+  for made in 0..cycles {
+    if purging is some(habit) and made % habit.interval == 0 { press.purge(habit.charges) }
+    run_out(edit press, 1)
+  }
 }
 
 pub type Percent = Int where 0 <= it <= 100

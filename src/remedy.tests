@@ -1,4 +1,4 @@
-import ./helpers { Percent, changes, part_way, run_out, soaked_press }
+import ./helpers { Percent, Purging, changes, part_way, run_out, run_with_purges, soaked_press }
 import ./press { Press }
 import ./recipe { Value }
 import ./shot { Shot }
@@ -138,40 +138,70 @@ fn putting_back(setting: Setting, value: Value) -> Adjustment {
 // When the setting goes wrong, which decides how warm the mold is for the first shots.
 type Onset = before_heating | after_soak | after_a_run
 
-// Returns the main defects of the next 20 shots whose cures don't include putting the setting back.
-fn misleading_defects(setting: Setting, value: Value, onset: Onset) -> List<Defect> {
+// A purge fills the barrel with fresh melt, which is hotter or colder than melt that has waited,
+// and has no streaks to hide a lesser defect. These meet a cold mold, and one at its hottest.
+const purgings: List<Purging?> = [
+  none,
+  Purging { charges: 20, interval: 1 },
+  Purging { charges: 20, interval: 50 },
+]
+
+// Returns the main defects of the next 60 shots.
+fn defects_seen(edit press: Press, purging: Purging?) -> List<Defect> {
+  run_with_purges(edit press, 60, purging)
+  press.reports.last_items(60).flat_map(report => main_defects(report.shot))
+}
+
+// Returns the main defects that are seen, and whose cures don't include putting the setting back.
+fn misleading_defects(
+  setting: Setting,
+  value: Value,
+  onset: Onset,
+  purging: Purging?,
+) -> List<Defect> {
   faulty = "{setting.name}={value}"
   var press = soaked_press(if onset is :before_heating { faulty } else { "" })
   if onset is :after_a_run { run_out(edit press, 10) }
-  seen = shots_after_set(edit press, faulty).flat_map(defects => defects)
+  press.set(changes(faulty))
+  seen = defects_seen(edit press, purging)
   seen.filter(defect => not all_cures(defect).has(putting_back(setting, value)))
 }
 
 test "when one wrong setting spoils cups, putting it back is a cure for each main defect" {
+  set_time_limit(120s)
   setting = each(Setting.all)
   value = each(wrong_values(setting))
-  expect misleading_defects(setting, value, each(:before_heating, :after_soak)) == []
+  onset: Onset = each(:before_heating, :after_soak)
+  expect misleading_defects(setting, value, onset, each(purgings)) == []
 }
 
 test "putting a setting back is a cure from anywhere in its range, whenever it went wrong" (
   setting: Setting,
   percent: Percent,
   onset: Onset,
+  purging: Purging?,
 ) {
-  expect misleading_defects(setting, part_way(setting, percent), onset) == []
+  expect misleading_defects(setting, part_way(setting, percent), onset, purging) == []
+}
+
+test "with every setting put back, no purge spoils a cup" (purging: Purging) {
+  var press = soaked_press("")
+  expect defects_seen(edit press, purging) == []
 }
 
 test "each cure turns its defect into six good cups, and then into its risk" {
   defect = each(Defect.all)
   cure = each(all_cures(defect))
   setting = cure.setting
-  for value in wrong_values(setting).filter(value => putting_back(setting, value) == cure) {
-    var press = soaked_press("{setting.name}={value}")
-    if not shots_after_set(edit press, "").any(shot => shot.has(defect)) { continue }
+  for purging in purgings {
+    for value in wrong_values(setting).filter(value => putting_back(setting, value) == cure) {
+      var press = soaked_press("{setting.name}={value}")
+      if not defects_seen(edit press, purging).has(defect) { continue }
 
-    expect shots_after_set(edit press, "{setting.name}={setting.standard}")[19] == []
-    expect shots_after_set(edit press, cure.overdone())[19].has(cure.risk())
-    return
+      expect shots_after_set(edit press, "{setting.name}={setting.standard}")[19] == []
+      expect shots_after_set(edit press, cure.overdone())[19].has(cure.risk())
+      return
+    }
   }
 
   panic("no wrong value of {setting.name} gives {defect.name}")
