@@ -10,7 +10,7 @@
 4. The press reports a leak once it costs over 1 mm of cushion three shots running, which a damaged valve does within 30 shots on settings that fill the mold. It never blames a sound valve for my settings.
 5. A setting is never outside the machine's range, and a `set` that is refused changes nothing.
 6. No adjustment is free from the standard recipe, or from one that a single wrong setting spoils, except where another setting caps or offsets it: the one that cures a defect brings on another if I take it too far.
-7. When one wrong setting spoils my cups, `defects` lists putting it back as a cure for what I see.
+7. When one wrong setting spoils my cups, `defects` lists putting it back as a cure for what I see, whether or not I've purged.
 8. Every cure that `defects` lists can work, and brings on the defect that it warns of if I take it too far.
 9. A study scores each value only by shots that were made with it and with my other settings, and scores each of their cups once.
 10. However a study ends, it leaves my settings as it found them.
@@ -19,7 +19,7 @@
 ## Other rules
 - Settings may cap or offset each other, and no cup is spoiled by decree. For example, `inject_pressure=630` leaves faint flow marks, and `inject_speed=200` cures them for free, because the pressure limit keeps the ram far below that speed.
 - Under each `defect` line, `defects` lists that defect's other cures, once each, in the order of `settings`. The list is fixed, whatever the state of the press.
-- Those cures are the moves that put one wrong setting back, from any value and for any shot. That includes a defect that only shows between two tenths of a range, or in the first shots, as cracks do with cold coolant. A move that only makes up for another setting isn't listed.
+- Those cures are the moves that put one wrong setting back, from any value and for any shot. That includes a defect that only shows between two tenths of a range, or in the first shots, as cracks do with cold coolant, or only after a purge, as a warp does after a long run with `front_temp` near 300. A move that only makes up for another setting isn't listed.
 - A cure's `risk` is a different defect, which is some cup's main defect once that setting is at the end of its range. A move has the same risk whichever defect it cures.
 - There is one press for each server. Everyone who can connect may operate it, and nothing is kept over a restart.
 - Each cycle begins with its own charge, so a new shot size reaches the cups together with the other settings.

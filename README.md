@@ -128,7 +128,7 @@ The proofs are about the press's state and the commands that reach it. They stop
 
 - The physics, and so which defects are found: each setting has its effect, the cups never get more melt than the charge held, pressures stay within their limits, and heat carries over. The model is made for teaching, and isn't calibrated against a real press.
 - That no adjustment is free. The tests start from the standard recipe, and from each recipe that one wrong setting spoils, in tenths of its range. From those, no setting at either end of its range gives six good cups in the 20th shot, and a cure that `defects` names brings the risk that it warns of, if it works at all. An adjustment can still be free where another setting caps or offsets it, and NOTES.md has an example.
-- That when one wrong setting spoils cups, `defects` lists putting it back as a cure for each main defect. The tests look at the first 20 shots, with the setting at each tenth of its range and at some values between.
+- That when one wrong setting spoils cups, `defects` lists putting it back as a cure for each main defect. The tests look at the first 60 shots, with and without purges, with the setting at each tenth of its range and at some values between.
 - That every cure in `defects` turns some recipe that has its defect into six good cups, and brings on its risk at the end of the setting's range.
 - That a leak does shorten the cushion by enough to raise the alarm, within 30 shots on settings that fill the mold. On a shot that barely starts to fill it, it may never do so.
 - That a curve covers the whole of filling and packing and has every peak that `shot` reports, and that `plot` draws even the briefest spike.

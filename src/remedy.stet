@@ -42,16 +42,16 @@ pub fn Adjustment.risk(self) -> Defect {
   if @direction is :raise { at_high_end } else { at_low_end }
 }
 
-// The main defects that each setting can give by itself, in any shot, when it's below its standard
-// value and when it's above.
+// The main defects that each setting can give by itself, in any shot and with or without a purge,
+// when it's below its standard value and when it's above.
 table defects_when_wrong(setting: Setting) -> (List<Defect>, List<Defect>) {
   :rear_temp       => ([:unmelt], [:streak])
   :middle_temp     => ([:unmelt, :flow_mark], [:streak])
-  :front_temp      => ([:short, :sink, :flow_mark], [:streak])
+  :front_temp      => ([:short, :sink, :flow_mark], [:streak, :warp])
   :coolant_temp    => ([:crack, :flow_mark], [:warp])
   :shot_size       => ([:short, :sink, :flow_mark], [:flash])
   :screw_speed     => ([:flow_mark], [:unmelt])
-  :back_pressure   => ([:unmelt], [:flash])
+  :back_pressure   => ([:unmelt, :flow_mark], [:flash])
   :inject_speed    => ([:short, :sink, :flow_mark], [:flash, :burn])
   :inject_pressure => ([:short, :sink, :flow_mark], [:flash])
   :transfer        => ([:flash], [:short, :sink, :flow_mark])
