@@ -680,3 +680,37 @@ test "a purge uncovers a warp from too much front heat, and `defects` has the cu
     expect send("ann", "defects").contains("\ncure warp lower=front_temp risk=flow_mark\n")
   })
 }
+
+// Hot melt leaks least, since it takes the least pressure. These only just fill the mold with it.
+const hottest_fill = "rear_temp=300 middle_temp=300 front_temp=300 screw_speed=300"
+  + " back_pressure=250 inject_speed=200 inject_pressure=2000 hold_time=0 transfer=19.2"
+
+const in_a_hot_mold = "shot_size=55 transfer=4.4 coolant_temp=80 cool_time=0"
+
+test "a leak is reported by the 30th shot, even with a purge before each" with scenarios {
+  (others, purge) = each(("", "purge 20"), ("", "purge"), (in_a_hot_mold, "purge 20"))
+  with_press_soaked_at("{hottest_fill} {others}", () => {
+    expect send("instructor", "valve damage") == "ok\n"
+    for _ in 1..30 { _ = shot_after(purge) }
+    last = shot_after(purge)
+    expect last.starts_with("shot 30 ") and last.contains(" valve=leaking ")
+  })
+}
+
+test "with a sound valve, those steps fill every cup and blame nothing" with scenarios {
+  with_press_soaked_at("{hottest_fill} {each("", in_a_hot_mold)}", () => {
+    for _ in 0..30 {
+      line = shot_after("purge 20")
+      expect line.contains(" valve=sound ") and not line.contains("short")
+    }
+  })
+}
+
+test "a leak creeps in on the standard recipe" with scenarios {
+  with_one_shot(() => {
+    shots =
+      send_and_wait("ann", "valve damage\nrun 5").lines().filter(line => line.starts_with("shot "))
+    expect shots[0].starts_with("shot 2 ") and shots[0].contains(" valve=sound ")
+    expect shots[4].starts_with("shot 6 ") and shots[4].contains(" valve=leaking ")
+  })
+}
