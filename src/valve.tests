@@ -1,5 +1,6 @@
-import ./helpers { Dials, changes, run_out, soaked_press }
-import ./recipe
+import ./helpers { Dials, Purging, changes, run_out, run_with_purges, soaked_press }
+import ./press { Press }
+import ./recipe { Value }
 
 fn diagnosis_after(shortfalls: [F64]) -> Diagnosis {
   var monitor = Monitor()
@@ -65,6 +66,52 @@ test "a leak is recognized even on the easiest fill" {
   expect press.monitor.diagnosis() is :leaking
 }
 
+// Whether the next 30 shots, with this transfer position and a sound valve, have no short cup.
+fn fills_the_mold(press: Press, transfer: Value, purging: Purging?) -> Bool {
+  var sound = copy press
+  sound.set(changes("transfer={transfer}"))
+  run_with_purges(edit sound, 30, purging)
+  cups = sound.reports.last_items(30).flat_map(report => report.shot.cups.map(cup => cup.verdict))
+  not cups.has(:reject(:short))
+}
+
+// Cuts the fill back until the mold only just fills, which gives a leak the least time to show, and
+// then damages the valve. Returns none if no transfer position fills the mold.
+fn diagnosis_on_leanest_fill(take press: Press, purging: Purging?) -> Diagnosis? {
+  transfers = List.filled_by(recipe.Setting.transfer.high.units + 1, tenths => Value.units(tenths))
+  filling = transfers.partition_point(transfer => fills_the_mold(press, transfer, purging))
+  if filling == 0 { return none }
+
+  press.set(changes("transfer={transfers[filling - 1]}"))
+  press.damage_valve()
+
+  // The first of the 30 may have been in the mold already.
+  run_with_purges(edit press, 29, purging)
+  press.monitor.diagnosis()
+}
+
+// Each of these makes the melt or the mold hotter, or the fill quicker.
+const runniest = "rear_temp=300 middle_temp=300 front_temp=300 screw_speed=300 back_pressure=250"
+  + " inject_speed=200 hold_time=0 coolant_temp=80"
+
+test "a leak is recognized in time on the leanest fill of the runniest melt" {
+  others = "shot_size={each(55, 70)} inject_pressure={each(800, 2000)} cool_time={each(0, 4)}"
+  var press = soaked_press("{runniest} {others}")
+  if each(false, true) { run_out(edit press, 100) }  // The mold is then at its hottest.
+  purging: Purging? = each(none, Purging { charges: 20, interval: 1 })
+  expect diagnosis_on_leanest_fill(press, purging) == :leaking
+}
+
+test "a leak is recognized in time on the leanest fill of any settings, however I purge" (
+  dials: Dials,
+  is_runny: Bool,
+  purging: Purging?,
+) {
+  var press = soaked_press(if is_runny { runniest } else { "" })
+  press.set(dials.changes())
+  if diagnosis_on_leanest_fill(press, purging) is some(diagnosis) { expect diagnosis is :leaking }
+}
+
 test "a shot that barely starts to fill the mold hides a leak, until one fills it" {
   var press = soaked_press("shot_size=50 transfer=45 hold_time=0")
   press.damage_valve()
@@ -98,11 +145,11 @@ test "a screw that touches bottom and is pushed back isn't blamed on the valve" 
   expect press.reports.all(report => report.diagnosis is :sound)
 }
 
-test "no settings make a sound valve suspect" (adjustments: [Dials; 3]) {
+test "no settings make a sound valve suspect" (adjustments: [Dials; 3], purging: Purging?) {
   var press = soaked_press("")
   for dials in adjustments {
     press.set(dials.changes())
-    run_out(edit press, 1)
+    run_with_purges(edit press, 1, purging)
     expect press.monitor.diagnosis() is :sound
   }
 }
