@@ -7,7 +7,7 @@
 1. A cycle runs from start to end on one set of settings. Whatever I change meanwhile takes effect together, for the next.
 2. The screw never turns until the barrel has soaked at temperature.
 3. Every cavity in every shot is counted exactly once, as good or under one main defect.
-4. The press reports a leak once it costs over 1 mm of cushion three shots running, which a damaged valve does within 30 shots on settings that fill the mold. It never blames a sound valve for my settings.
+4. The press reports a leak once it costs over 1 mm of cushion three shots running, which a damaged valve does within 30 shots on settings that fill the mold, whether or not I purge. Settings fill the mold if the same steps with a sound valve give no short cup, even if the leak then makes some short. It never blames a sound valve for my settings.
 5. A setting is never outside the machine's range, and a `set` that is refused changes nothing.
 6. No adjustment is free from the standard recipe, or from one that a single wrong setting spoils, except where another setting caps or offsets it: the one that cures a defect brings on another if I take it too far.
 7. When one wrong setting spoils my cups, `defects` lists putting it back as a cure for what I see, whether or not I've purged.
@@ -26,7 +26,7 @@
 - The barrel has soaked once every zone has been within 10 °C of its setting for 5 minutes without a break, with the heaters on. So a zone that's raised in steps of 10 °C, each once the last is reached, doesn't soak again, though one step of 11 °C does.
 - Only the part of a shrinking cushion that the cups' weight doesn't explain counts as a leak. A leak of 1 mm a shot or less goes unreported, however worn the valve is.
 - The valve is `suspect` after a shot whose cushion is more than 1 mm short, and `leaking` after three in a row. That alarm stays until the valve is replaced, and doesn't stop the press.
-- A damaged valve leaks more with each shot, for 50 shots. A sound one doesn't leak or wear.
+- A damaged valve leaks more with each shot, for 50 shots. The leak creeps in, so on the standard recipe the first shot after the damage is still `sound`. A sound valve doesn't leak or wear.
 - Held changes take effect as the cycle ends, whether or not another is queued. If one setting is given twice, the later value wins.
 - A change that leaves a zone more than 10 °C from its setting, either way, starts the soak again. A run pauses between cycles, and goes on by itself.
 - `run`, `purge` and a new study are refused while the heaters are off. `heat off`, `valve replace`, `purge` and a new study are refused with `running` while a cycle is under way or queued, and so throughout a study.

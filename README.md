@@ -130,7 +130,7 @@ The proofs are about the press's state and the commands that reach it. They stop
 - That no adjustment is free. The tests start from the standard recipe, and from each recipe that one wrong setting spoils, in tenths of its range. From those, no setting at either end of its range gives six good cups in the 20th shot, and a cure that `defects` names brings the risk that it warns of, if it works at all. An adjustment can still be free where another setting caps or offsets it, and NOTES.md has an example.
 - That when one wrong setting spoils cups, `defects` lists putting it back as a cure for each main defect. The tests look at the first 60 shots, with and without purges, with the setting at each tenth of its range and at some values between.
 - That every cure in `defects` turns some recipe that has its defect into six good cups, and brings on its risk at the end of the setting's range.
-- That a leak does shorten the cushion by enough to raise the alarm, within 30 shots on settings that fill the mold. On a shot that barely starts to fill it, it may never do so.
+- That a leak does shorten the cushion by enough to raise the alarm, within 30 shots on settings that fill the mold with a sound valve, with or without purges. The tests cut the fill back until the mold only just fills, on the hottest settings and on generated ones. On a shot that barely starts to fill it, it may never do so.
 - That a curve covers the whole of filling and packing and has every peak that `shot` reports, and that `plot` draws even the briefest spike.
 - The reply to `study`, including each step's rate and diagnosis. It's compared with a plain model that works from the shots themselves, in generated studies with stops and refused commands. That a study which nobody stops ends as `done` is only tested, too.
 - That a purge makes the charges that you asked for, each with as many revolutions and as much fresh melt as a cycle's, and that enough of them clear the streaks.

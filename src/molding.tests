@@ -93,7 +93,7 @@ test "no mix of extremes upsets the flow" {
   ]
 
   (steel, melt) = each((5.0, 160.0), (150.0, 340.0))
-  molding = Molding(recipe_with(written.join(" ")), Mold(steel), melt, leak: each(0.0, 0.02))
+  molding = Molding(recipe_with(written.join(" ")), Mold(steel), melt, leak: each(0.0, 0.02, 0.025))
   expect 0.0 <= molding.cushion() <= 100.0
   expect molding.curve.all(sample => 0.0 <= sample.nozzle <= 2000.0)
   expect molding.parts.all(

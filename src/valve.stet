@@ -3,7 +3,10 @@
 import ./molding { screw_area }
 import ./part { melt_density }
 
-const leak_added_per_shot = 0.0004
+// This has to raise the alarm within 30 shots even where a leak costs least: when freshly purged
+// melt at its hottest only just fills a hot mold. There the alarm comes on about the 26th.
+const leak_added_per_shot = 0.0005
+
 const shots_to_wear_out = 50
 const shortfall_allowed = 1.0  // mm
 const low_shots_for_alarm = 3
