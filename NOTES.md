@@ -1,8 +1,5 @@
 # Notes
 
-## Open questions
-- Should a `purge` wait for the soak? The ticket has it done at once on an idle press, but it turns the screw, which rule 2 forbids until the barrel has soaked. For now it's refused until then, so after a large change of heat the technician has to watch `soak_left` in `status`.
-
 ## Rules that must always hold
 1. A cycle runs from start to end on one set of settings. Whatever I change meanwhile takes effect together, for the next.
 2. The screw never turns until the barrel has soaked at temperature.
@@ -30,7 +27,8 @@
 - Held changes take effect as the cycle ends, whether or not another is queued. If one setting is given twice, the later value wins.
 - A change that leaves a zone more than 10 °C from its setting, either way, starts the soak again. A run pauses between cycles, and goes on by itself.
 - `run`, `purge` and a new study are refused while the heaters are off. `heat off`, `valve replace`, `purge` and a new study are refused with `running` while a cycle is under way or queued, and so throughout a study.
-- On an idle press whose heaters are on, `purge` is refused with `not_soaked` until the barrel has soaked. A malformed `purge` is `usage`, whatever the state of the press.
+- A purge doesn't wait for the soak. On an idle press whose heaters are on, it's refused with `not_soaked` until the barrel has soaked. A malformed `purge` is `usage`, whatever the state of the press.
+- A purge before every shot may keep overheated melt from streaking the cups, as on a real press. A purge isn't an adjustment, so rule 6 doesn't cover it, and its waste isn't counted.
 - A purge's charge is made as a cycle's is, so it adds a little to `revolutions` even if the last cushion is already over `shot_size`. No time passes, so the melt doesn't spoil meanwhile, and only the fresh melt changes its temperature.
 - A run or a study goes on if the technician who ordered it disconnects.
 - A `study` with one to three arguments is `usage`. Otherwise its words are checked from left to right, and the first fault is the one reported. A malformed line gets its own error even during a study, and not `studying` or `running`.

@@ -714,3 +714,15 @@ test "a leak creeps in on the standard recipe" with scenarios {
     expect shots[4].starts_with("shot 6 ") and shots[4].contains(" valve=leaking ")
   })
 }
+
+test "once the barrel has soaked, a purge before each shot keeps streaks away" with scenarios {
+  with_one_shot(() => {
+    _ = send("ann", "set front_temp=300")
+    expect send("ann", "purge").starts_with("error not_soaked:")
+    soak()
+    for number in 2..=4 {
+      line = shot_after("purge")
+      expect line.starts_with("shot {number} ") and line.ends_with(" cups={six("good")}")
+    }
+  })
+}
