@@ -726,3 +726,77 @@ test "once the barrel has soaked, a purge before each shot keeps streaks away" w
     }
   })
 }
+
+test "the first shot of the standard recipe has exact readings" with scenarios {
+  with_one_shot(() => {
+    shown = send("ann", "shot")
+    expect shown.contains(
+      "\nreadings fill_time=0.80 peak_pressure=1045 melt_temp=228.7 weight=70.55\n"
+    )
+    expect shown.contains(
+      "\ncup 5 verdict=good filled=100% weight=12.43 peak_pressure=343 eject_temp=47.9\n"
+    )
+  })
+}
+
+// Settings on either side of an edge of a window, and the cups that the second gives.
+const edges: List<(Text, Text, Text)> = [
+  ("inject_pressure=1600", "inject_pressure=1650", "good,flash,good,good,good,good"),
+  ("coolant_temp=11", "coolant_temp=10", "good,good,good,good,good,flow_mark"),
+  ("cool_time=17", "cool_time=18", "good,crack,good,good,crack,good"),
+  ("shot_size=88 transfer=35", "shot_size=90 transfer=37", "sink,sink,good,sink,good,sink"),
+  ("back_pressure=120", "back_pressure=150", "good,flash,good,good,good,good"),
+  ("screw_speed=60", "screw_speed=55", "good,good,good,good,good,flow_mark"),
+  ("rear_temp=194", "rear_temp=192", six("unmelt")),
+]
+
+test "cups are good just inside a setting's window, and spoiled just outside it" with scenarios {
+  (inside, outside, spoiled) = each(edges)
+  (written, cups) = each((inside, six("good")), (outside, spoiled))
+  with_server(() => { expect cups_after_set("{written}\nheat on") == cups })
+}
+
+test "damaging a damaged valve doesn't start its wear again" with scenarios {
+  with_heating_press(() => {
+    _ = send_and_wait("ann", "valve damage\nrun 3")
+    _ = send_and_wait("ann", "valve damage\nrun 2")
+    diagnoses =
+      send("ann", "history").words().filter_map(word => word.strip_prefix("valve=")).join(" ")
+    expect diagnoses == "sound sound suspect suspect leaking"
+  })
+}
+
+test "a client that stalls partway through a line is dropped after a minute" with scenarios {
+  with_server(() => {
+    _ = send("ann", "")  // This takes the greeting.
+    early = write_bytes("ann", "stat", 59s)
+    expect early.bytes().is_empty() and not early.is_closed()
+    late = write_bytes("ann", "", 2s)
+    expect late.bytes().is_empty() and late.is_closed()
+  })
+}
+
+test "`wait` on an idle press ends at once, and orders add up until a stop" with scenarios {
+  with_server(() => {
+    expect send("ann", "wait") == "ok phase=idle shots=0 queued=0\n"
+    _ = send("ann", "heat on\nrun 1000000")
+    expect send("ann", "run 1000000") == "ok phase=soaking shots=0 queued=2000000\n"
+    expect send("ann", "stop") == "ok phase=idle shots=0 queued=0\n"
+    expect send("ann", "quit") == "ok bye\n"
+  })
+}
+
+test "a bad option exits with 2, and a port that's in use with 1" with scenarios {
+  with_server(() => {
+    for options in [
+      "--listen 127.0.0.1:8091 --speed 0",
+      "--listen 127.0.0.1:8091 --speed 1001",
+      "",
+    ] {
+      expect scenarios.run_command(options).exit_code == 2
+    }
+
+    expect scenarios.run_command("--listen 127.0.0.1:8090").exit_code == 1
+    expect send("ann", "heat on") == "ok\n"
+  })
+}

@@ -1,5 +1,5 @@
 import ./helpers { Dials, changes, plan_of, recipe_with, run_out, soaked_press }
-import ./inspection { Defect }
+import ./inspection { Defect, Verdict }
 import ./mold { Cavity }
 
 fn Press.pass(edit self, time: Duration) {
@@ -84,6 +84,17 @@ test "heat builds up from shot to shot, until the worst cooled cavity warps" {
   press.pass(10m)
   run_out(edit press, 1)
   expect press.reports[30].shot.cups.all(cup => cup.verdict is :good)
+}
+
+test "at the standard heat, melt on an idle press spoils between 8 and 12 hours" {
+  (idle, first) = each((8h, Verdict.good), (12h, Verdict.reject(:streak)))
+  var press = Press()
+  press.switch_heaters(true)
+  press.pass(idle)
+  run_out(edit press, 3)
+  for at, verdict in [first, :good, :good] {
+    expect press.reports[at].shot.cups.all(cup => cup.verdict == verdict)
+  }
 }
 
 test "the standard settings make only good cups, and the latest hundred reports are kept" {

@@ -1,5 +1,6 @@
 // Runs the built server at its top speed, with its longest shots, for a hundred clients at once,
-// and then with its largest study and its largest purge.
+// and then with its largest study and its largest purge. It also has a client close its sending
+// side, which a scenario can't do.
 // PROGRAM is its path, and PORT is a free port.
 import exec
 import net
@@ -44,10 +45,25 @@ fn main() {
   if not purge.contains("\nok charges=20\n") { panic("the purge wasn't done") }
   if cups_per_cavity(purge) != List.filled(6, 5120) { panic("the purge changed the counts") }
 
+  expect_unfinished_line_dropped(port)
+
   // On Windows, :term is a kill.
   stopped = exec.stop(server, :term, 10s)
   if stopped is not :exited(0) and Process.system() is not :windows {
     panic("the server didn't stop cleanly")
+  }
+}
+
+fn expect_unfinished_line_dropped(port: net.Port) {
+  client = net.connect("127.0.0.1", port)
+  client.add("set cool_time=8\nset cool_time=9".bytes)
+  Net.shutdown(client)
+  if read_to_end(client).lines()[1..] != ["ok effective=now"] {
+    panic("only the finished line should have a reply")
+  }
+
+  if not read_to_end(open(port, "settings")).contains("setting cool_time=8 ") {
+    panic("only the finished line should be carried out")
   }
 }
 
