@@ -183,6 +183,13 @@ fn recipe_due(own: Recipe, latest: Study?) -> Recipe {
   }
 }
 
+// Puts the settings that are due in force, and aims the barrel at them. It takes the press's fields
+// because it's called partway through a change, when the claims on a whole press don't yet hold.
+fn put_in_force(edit recipe: Recipe, edit barrel: Barrel, own: Recipe, latest: Study?) {
+  recipe = recipe_due(own, latest)
+  barrel.aim(recipe)
+}
+
 pub fn Press.phase(self) -> Phase {
   match @stage {
     :between_cycles if @queued == 0 => :idle
@@ -218,8 +225,7 @@ pub fn Press.set(edit self, changes: [Change]) fails Refusal {
   if @is_studying() { fail Refusal.studying }
   @next_recipe = @next_recipe.changed(changes)
   if @stage is :between_cycles {
-    @recipe = @next_recipe
-    @barrel.aim(@recipe)
+    put_in_force(edit @recipe, edit @barrel, @next_recipe, @study)
   }
 }
 
@@ -254,8 +260,7 @@ pub fn Press.start_study(edit self, plan: Plan) fails Refusal {
   if @is_running() { fail Refusal.running }
   @study = Study(plan)
   @queued = plan.cycles()
-  @recipe = recipe_due(@next_recipe, @study)
-  @barrel.aim(@recipe)
+  put_in_force(edit @recipe, edit @barrel, @next_recipe, @study)
 }
 
 // Empties the queue. A cycle under way goes on to its end, so that its cups are counted, and a
@@ -264,8 +269,7 @@ pub fn Press.stop(edit self) {
   @queued = 0
   if @stage is :between_cycles and edit @study is some(study) {
     study.stop()
-    @recipe = @next_recipe
-    @barrel.aim(@recipe)
+    put_in_force(edit @recipe, edit @barrel, @next_recipe, @study)
   }
 }
 
@@ -355,8 +359,7 @@ fn Press.eject(edit self) {
   }
 
   @stage = :between_cycles
-  @recipe = recipe_due(@next_recipe, @study)
-  @barrel.aim(@recipe)
+  put_in_force(edit @recipe, edit @barrel, @next_recipe, @study)
 }
 
 fn Press.after_set(self, changes: [Change]) -> Press {
