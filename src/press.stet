@@ -25,6 +25,9 @@ pub data Report { number: Int, cycle_time: Duration, shot: Frozen<Shot>, diagnos
 // says.
 type Stage = between_cycles | charging | molding(shot: Frozen<Shot>, since: Duration)
 
+// Its claims are grouped by the rules in NOTES.md. Where the code asks `is_soaked`, a claim about
+// the length of the soak writes `5m`, here and in the methods. A slip in `is_soaked` or `soak_time`
+// then fails the proof, and can't change the claim along with the code.
 pub type Press {
   pub readonly clock: Duration = 0s,
   pub readonly recipe: Recipe,       // the settings in force
@@ -42,21 +45,91 @@ pub type Press {
   stage: Stage = :between_cycles,
   cycle_start: Duration = 0s,
 }
-  // A cycle keeps the settings that it started with, and the next starts with every change.
+  // --- The settings in force (rules 1 and 10) ---
+  //
+  // A cycle keeps the settings that it started with, and its shot is made with them.
   claim every method {
     if old @stage is not :between_cycles and @stage is not :between_cycles {
       @recipe == old @recipe and @cycles_started == old @cycles_started
     }
   }
+  claim if @stage is :molding(shot, _) { shot.recipe == @recipe }
+
+  // Only `set` changes the technicians' own settings. Those that are due are in force between
+  // cycles, and still are when the next starts.
+  claim every method except [set] { @next_recipe == old @next_recipe }
+  claim if @stage is :between_cycles { @recipe == recipe_due(@next_recipe, @study) }
   claim every method {
     if old @stage is :between_cycles { @recipe == recipe_due(@next_recipe, @study) }
   }
-  claim every method except [set] { @next_recipe == old @next_recipe }
-  claim if @stage is :between_cycles { @recipe == recipe_due(@next_recipe, @study) }
-  claim if @stage is :molding(shot, _) { shot.recipe == @recipe }
+
+  // The barrel is always aimed at the settings in force.
   claim every zone: Zone {
     @barrel.target(zone) * 10 == @recipe.value(zone.setting).units * degree
   }
+
+  // The rest say what's due without asking `recipe_due`, and so would catch a slip in it. Outside a
+  // study, the settings between cycles are exactly the technicians' own. In one, they have the
+  // value that it has reached, and the technicians' other settings.
+  claim if @stage is :between_cycles and not @is_studying() { @recipe == @next_recipe }
+  claim if @study is some(study) and study.state is :running {
+    study.is_recipe_of(study.steps[study.at], @recipe, @next_recipe)
+  }
+
+  // However a study ends, it leaves the settings that it found.
+  claim every method {
+    if not (old self).is_studying() and @is_studying() { @next_recipe == old @recipe }
+  }
+  claim every method {
+    if (old self).is_studying() {
+      @next_recipe == old @next_recipe and if not @is_studying() { @recipe == @next_recipe }
+    }
+  }
+
+  // --- A study's scores (rule 9) ---
+  //
+  // A study scores each of its shots once, when it comes out, and nothing else changes its scores.
+  claim every method except [start_study] {
+    if old @study is some(before) {
+      @study is some(after)
+        and after.plan == before.plan
+        and if before.state is :running and old @stage is :molding(shot, _) and not @is_in_cycle() {
+          scores_one_shot(before, after, shot.cups)
+        } else {
+          after.steps == before.steps
+        }
+    } else {
+      @study is none
+    }
+  }
+
+  // It can't outlast its cycles.
+  claim if @is_studying() { @is_running() }
+
+  // --- The soak (rule 2) ---
+  //
+  // The screw turns only in a cycle or a purge, and never before the barrel has soaked.
+  claim every method except [purge] {
+    if old @stage is :between_cycles { identical(@screw.revolutions, old @screw.revolutions) }
+  }
+  claim every method {
+    if old @barrel.soaked_for < 5m { identical(@screw.revolutions, old @screw.revolutions) }
+  }
+
+  // The barrel stays soaked throughout a cycle.
+  claim if @stage is not :between_cycles { @barrel.is_soaked() }
+
+  // Only time adds to the soak, and no faster than it passes on the press's clock.
+  claim every method except [advance, pass_time] { @barrel.soaked_for <= old @barrel.soaked_for }
+  claim every method { @barrel.soaked_for <= old @barrel.soaked_for + tick }
+  claim every method {
+    if @barrel.soaked_for > old @barrel.soaked_for { @clock == old @clock + tick }
+  }
+
+  // --- The cycles, their shots and the counts (rule 3) ---
+  //
+  // No more cycles start than were ordered.
+  claim @queued >= 0
 
   // The shot is made from this press's melt, mold and valve, and is the one that gets reported.
   claim every method {
@@ -74,21 +147,6 @@ pub type Press {
     }
   }
 
-  // The screw turns only in a cycle or a purge, and never before the barrel has soaked.
-  claim every method except [purge] {
-    if old @stage is :between_cycles { identical(@screw.revolutions, old @screw.revolutions) }
-  }
-  claim every method {
-    if old @barrel.soaked_for < 5m { identical(@screw.revolutions, old @screw.revolutions) }
-  }
-
-  claim if @stage is not :between_cycles { @barrel.is_soaked() }
-  claim every method { @barrel.soaked_for <= old @barrel.soaked_for + tick }
-  claim every method {
-    if @barrel.soaked_for > old @barrel.soaked_for { @clock == old @clock + tick }
-  }
-  claim every method except [advance, pass_time] { @barrel.soaked_for <= old @barrel.soaked_for }
-
   // Each cycle is counted once, when it ends, with the cups that were in the mold.
   claim @cycles_started == @tally.shots + if @stage is :between_cycles { 0 } else { 1 }
   claim every method {
@@ -99,6 +157,8 @@ pub type Press {
     }
   }
 
+  // --- The valve (rule 4) ---
+  //
   // A valve that nobody has damaged is never blamed, whatever the settings.
   claim every method except [damage_valve] {
     if @valve.is_damaged() { (old @valve).is_damaged() }
@@ -116,42 +176,6 @@ pub type Press {
       @monitor == old @monitor
     }
   }
-
-  // A study's shots are made with the value that it has reached, and the technicians' other
-  // settings.
-  claim if @study is some(study) and study.state is :running {
-    study.is_recipe_of(study.steps[study.at], @recipe, @next_recipe)
-  }
-
-  // It scores each of them once, when it comes out, and nothing else changes its scores.
-  claim every method except [start_study] {
-    if old @study is some(before) {
-      @study is some(after)
-        and after.plan == before.plan
-        and if before.state is :running and old @stage is :molding(shot, _) and not @is_in_cycle() {
-          scores_one_shot(before, after, shot.cups)
-        } else {
-          after.steps == before.steps
-        }
-    } else {
-      @study is none
-    }
-  }
-
-  // However a study ends, it leaves the settings that it found. It can't outlast its cycles.
-  claim every method {
-    if not (old self).is_studying() and @is_studying() { @next_recipe == old @recipe }
-  }
-  claim every method {
-    if (old self).is_studying() {
-      @next_recipe == old @next_recipe and if not @is_studying() { @recipe == @next_recipe }
-    }
-  }
-  claim if @is_studying() { @is_running() }
-  claim @queued >= 0
-
-  // Outside a study, the settings between cycles are exactly the technicians' own.
-  claim if @stage is :between_cycles and not @is_studying() { @recipe == @next_recipe }
 
 pub fn Press.new() -> Press {
   claim not result.valve.is_damaged()
@@ -362,6 +386,8 @@ fn Press.eject(edit self) {
   put_in_force(edit @recipe, edit @barrel, @next_recipe, @study)
 }
 
+// `after_set` and `after_tick` are only for the proof below. A claim can't edit a press, so they
+// return the press that a call would leave.
 fn Press.after_set(self, changes: [Change]) -> Press {
   var press = self
   press.set(changes) catch _ {}
