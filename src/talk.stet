@@ -5,7 +5,7 @@ import tasks
 import server/listener
 import ./command { Command }
 import ./floor { Floor }
-import ./press { Press }
+import ./press { Press, Refusal }
 import ./reply
 
 const max_line_size = 1024  // A `set` of every setting takes about a quarter of this.
@@ -57,38 +57,38 @@ fn carry_out(edit connection: listener.Connection, request: Command) -> Text {
   claim before Press.purge(_, charges) { request is :purge(asked) and asked == charges }
 
   match request {
-    :set(changes) => shared_state.change(Floor, (press, _) => {
-      press.set(changes) catch refusal { return reply.refusal(refusal) }
+    :set(changes) => change_or_refuse(press => {
+      press.set(changes)
       reply.accepted(press)
     })
-    :heat(is_on) => shared_state.change(Floor, (press, _) => {
-      press.switch_heaters(is_on) catch refusal { return reply.refusal(refusal) }
+    :heat(is_on) => change_or_refuse(press => {
+      press.switch_heaters(is_on)
       "ok\n"
     })
-    :run(cycles) => shared_state.change(Floor, (press, _) => {
-      press.run(cycles) catch refusal { return reply.refusal(refusal) }
+    :run(cycles) => change_or_refuse(press => {
+      press.run(cycles)
       reply.ok_with_progress(press)
     })
-    :start_study(plan) => shared_state.change(Floor, (press, _) => {
-      press.start_study(plan) catch refusal { return reply.refusal(refusal) }
+    :start_study(plan) => change_or_refuse(press => {
+      press.start_study(plan)
       reply.ok_with_progress(press)
     })
-    :stop => shared_state.change(Floor, (press, tx) => {
-      press.stop()
-      tx.wake_all(floor.progressed)
-      reply.ok_with_progress(press)
-    })
-    :purge(charges) => shared_state.change(Floor, (press, _) => {
-      press.purge(charges) catch refusal { return reply.refusal(refusal) }
+    :purge(charges) => change_or_refuse(press => {
+      press.purge(charges)
       "ok charges={charges}\n"
+    })
+    :replace_valve => change_or_refuse(press => {
+      press.replace_valve()
+      "ok\n"
     })
     :damage_valve => {
       shared_state.change(Floor, (press, _) => press.damage_valve())
       "ok\n"
     }
-    :replace_valve => shared_state.change(Floor, (press, _) => {
-      press.replace_valve() catch refusal { return reply.refusal(refusal) }
-      "ok\n"
+    :stop => shared_state.change(Floor, (press, tx) => {
+      press.stop()
+      tx.wake_all(floor.progressed)
+      reply.ok_with_progress(press)
     })
     :wait => follow_run(edit connection)
     :settings => shared_state.read(Floor, press => reply.settings(press))
@@ -101,6 +101,13 @@ fn carry_out(edit connection: listener.Connection, request: Command) -> Text {
     :help => reply.help()
     :quit => "ok bye\n"
   }
+}
+
+// Changes the press and returns the reply that `change` gives, or if the press refuses, its reason.
+fn change_or_refuse(change: pure fn(edit Press) -> Text fails Refusal) -> Text {
+  shared_state.change(Floor, (press, _) => {
+    change(edit press) catch refusal { reply.refusal(refusal) }
+  })
 }
 
 // Sends a line for each shot that comes out, and returns the closing line once the press is idle.
