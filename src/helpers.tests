@@ -27,11 +27,16 @@ pub fn soaked_barrel(recipe: Recipe) -> Barrel {
   barrel
 }
 
+// Lets time pass until the barrel has soaked.
+pub fn soak(edit press: Press) {
+  while not press.barrel.is_soaked() { press.advance() }
+}
+
 pub fn soaked_press(written: Str) -> Press {
   var press = Press()
   press.set(changes(written))
   press.switch_heaters(true)
-  while not press.barrel.is_soaked() { press.advance() }
+  soak(edit press)
   press
 }
 
@@ -48,7 +53,7 @@ pub data Purging { charges: Charges, interval: Interval }
 
 // Lets the barrel soak, and then runs out the cycles, with no pause around a purge.
 pub fn run_with_purges(edit press: Press, cycles: Order, purging: Purging?) {
-  while not press.barrel.is_soaked() { press.advance() }
+  soak(edit press)
   for made in 0..cycles {
     if purging is some(habit) and made % habit.interval == 0 { press.purge(habit.charges) }
     run_out(edit press, 1)

@@ -1,6 +1,15 @@
 import ./helpers { Dials, recipe_with }
+import ./valve { Valve }
 
 fn molded(written: Str) -> Molding { Molding(recipe_with(written), Mold(38.0), 230.0) }
+
+// What a valve leaks on this shot after it's damaged. It's worn out by the 50th.
+fn leak_on_shot(number: Int) -> F64 {
+  var damaged = Valve()
+  damaged.damage()
+  for _ in 1..number { damaged.endure_shot() }
+  damaged.leak()
+}
 
 fn expect_no_melt_lost(recipe: Recipe) {
   molding = Molding(recipe, Mold(recipe.number(:coolant_temp)), recipe.number(:front_temp))
@@ -41,7 +50,8 @@ test "the curve covers the whole shot, and has every peak that the shot reports"
 ) {
   recipe = dials.recipe()
   mold = Mold(recipe.number(:coolant_temp))
-  molding = Molding(recipe, mold, recipe.number(:front_temp), if is_leaking { 0.01 } else { 0.0 })
+  leak = if is_leaking { leak_on_shot(20) } else { 0.0 }
+  molding = Molding(recipe, mold, recipe.number(:front_temp), leak)
   curve = molding.curve
   expect curve.map(sample => sample.nozzle).max() == molding.peak_pressure
   for at, part in molding.parts {
@@ -93,7 +103,8 @@ test "no mix of extremes upsets the flow" {
   ]
 
   (steel, melt) = each((5.0, 160.0), (150.0, 340.0))
-  molding = Molding(recipe_with(written.join(" ")), Mold(steel), melt, leak: each(0.0, 0.02, 0.025))
+  leak = each(0.0, leak_on_shot(40), leak_on_shot(50))  // sound, badly worn and worn out
+  molding = Molding(recipe_with(written.join(" ")), Mold(steel), melt, leak)
   expect 0.0 <= molding.cushion() <= 100.0
   expect molding.curve.all(sample => 0.0 <= sample.nozzle <= 2000.0)
   expect molding.parts.all(

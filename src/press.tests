@@ -1,4 +1,4 @@
-import ./helpers { Dials, changes, plan_of, recipe_with, run_out, soaked_press }
+import ./helpers { Dials, changes, plan_of, recipe_with, run_out, soak, soaked_press }
 import ./inspection { Defect, Verdict }
 import ./mold { Cavity }
 
@@ -230,7 +230,7 @@ test "a purge tops up the screw as a cycle does" (last: Dials, next: Dials) {
   press.set(last.changes())
   run_out(edit press, 1)
   press.set(next.changes())
-  while not press.barrel.is_soaked() { press.advance() }
+  soak(edit press)
   expect_charge_like_a_cycle(press)
 }
 
@@ -246,7 +246,7 @@ test "a purge is its charges one by one, and changes only the screw" (charges: C
   var press = studying_press()
   press.damage_valve()
   press.advance_to(:idle)
-  while not press.barrel.is_soaked() { press.advance() }
+  soak(edit press)
 
   var at_once = copy press, one_by_one = copy press
   at_once.purge(charges)
@@ -258,7 +258,7 @@ test "a purge is its charges one by one, and changes only the screw" (charges: C
 test "a purge flushes out as much spoiled melt as a cycle's charge does" {
   var press = soaked_press("screw_speed={each(30, 300)} shot_size={each(50, 100)} front_temp=300")
   press.set(changes("front_temp=235"))
-  while not press.barrel.is_soaked() { press.advance() }
+  soak(edit press)
 
   var purged = copy press, cycled = copy press
   purged.purge(1)
