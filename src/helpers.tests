@@ -20,6 +20,11 @@ pub fn plan_of(ends: Str, step: Value, settle: Settling, shots: Scored) -> Plan 
 
 pub fn recipe_with(written: Str) -> Recipe { Recipe.standard().changed(changes(written)) }
 
+// The hottest, thinnest melt, shot at top speed with no holding. The less pressure and time that a
+// fill takes, the less can leak, so a leak is slowest to show with this.
+pub const runniest = "rear_temp=300 middle_temp=300 front_temp=300 screw_speed=300"
+  + " back_pressure=250 inject_speed=200 hold_time=0"
+
 pub fn soaked_barrel(recipe: Recipe) -> Barrel {
   var barrel = Barrel(recipe)
   barrel.switch_heaters(true)

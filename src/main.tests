@@ -1,7 +1,7 @@
 // These tests run the real main on a simulated network and clock.
 import tasks
 import server/scenarios { checkpoint, close, send_sigterm, wait, write_bytes, write_bytes_until }
-import ./helpers { Dials }
+import ./helpers { Dials, runniest }
 import ./inspection { Defect }
 import ./recipe { Setting }
 import ./reply
@@ -681,15 +681,14 @@ test "a purge uncovers a warp from too much front heat, and `defects` has the cu
   })
 }
 
-// Hot melt leaks least, since it takes the least pressure. These only just fill the mold with it.
-const hottest_fill = "rear_temp=300 middle_temp=300 front_temp=300 screw_speed=300"
-  + " back_pressure=250 inject_speed=200 inject_pressure=2000 hold_time=0 transfer=19.2"
+// With this transfer position, the runniest melt only just fills the mold.
+const lean_fill = "{runniest} inject_pressure=2000 transfer=19.2"
 
 const in_a_hot_mold = "shot_size=55 transfer=4.4 coolant_temp=80 cool_time=0"
 
 test "a leak is reported by the 30th shot, even with a purge before each" with scenarios {
   (others, purge) = each(("", "purge 20"), ("", "purge"), (in_a_hot_mold, "purge 20"))
-  with_press_soaked_at("{hottest_fill} {others}", () => {
+  with_press_soaked_at("{lean_fill} {others}", () => {
     expect send("instructor", "valve damage") == "ok\n"
     for _ in 1..30 { _ = shot_after(purge) }
     last = shot_after(purge)
@@ -698,7 +697,7 @@ test "a leak is reported by the 30th shot, even with a purge before each" with s
 }
 
 test "with a sound valve, those steps fill every cup and blame nothing" with scenarios {
-  with_press_soaked_at("{hottest_fill} {each("", in_a_hot_mold)}", () => {
+  with_press_soaked_at("{lean_fill} {each("", in_a_hot_mold)}", () => {
     for _ in 0..30 {
       line = shot_after("purge 20")
       expect line.contains(" valve=sound ") and not line.contains("short")

@@ -1,5 +1,5 @@
-import ./helpers { Dials, Purging, changes, run_out, run_with_purges, soaked_press }
-import ./press { Press }
+import ./helpers { Dials, Purging, changes, run_out, run_with_purges, runniest, soaked_press }
+import ./press { Order, Press }
 import ./recipe { Value }
 
 fn diagnosis_after(shortfalls: [F64]) -> Diagnosis {
@@ -12,6 +12,8 @@ expect diagnosis_after([]) == :sound
 expect diagnosis_after([1.0, 1.0, 1.0]) == :sound
 expect diagnosis_after([2.0, 2.0, 0.0, 2.0, 2.0]) == :suspect
 expect diagnosis_after([1.1, 1.1, 1.1, 0.0]) == :leaking
+
+// --- How a leak shows ---
 
 test "a leak shrinks the cushion, and is recognized before it spoils a cup" {
   var press = soaked_press("")
@@ -37,33 +39,49 @@ test "a leak is recognized while the technician chases it with more melt" {
   expect press.monitor.diagnosis() is :leaking
 }
 
-test "a leak is recognized with any one setting at either end of its range" {
-  setting = each(recipe.Setting.all)
-  var press = soaked_press("{setting.name}={each(setting.low, setting.high)}")
+test "a shot that barely starts to fill the mold hides a leak, until one fills it" {
+  var press = soaked_press("shot_size=50 transfer=45 hold_time=0")
   press.damage_valve()
-  run_out(edit press, 15)
-  expect press.monitor.diagnosis() is :leaking
+  run_out(edit press, 60)
+  expect press.reports.all(report => report.diagnosis is :sound)
+
+  press.set(changes("shot_size=70 transfer=17 hold_time=2.5"))
+  run_out(edit press, 3)
+  expect press.reports[60..].map(report => report.diagnosis) == [:suspect, :suspect, :leaking]
 }
 
-test "a leak is recognized under any settings that fill the mold" (dials: Dials) {
+// --- The alarm comes in time (rule 4 in NOTES.md) ---
+//
+// The rule allows 30 shots, on settings that fill the mold: those that give no short cup with a
+// sound valve. The first three tests take the settings as they come, and so also try many that
+// don't fill it. The last two cut the fill back until it only just does, which is the worst case.
+
+// Damages the valve, and returns the diagnosis after this many more shots.
+fn diagnosis_after_damage(take press: Press, shots: Order, purging: Purging? = none) -> Diagnosis {
+  press.damage_valve()
+  run_with_purges(edit press, shots, purging)
+  press.monitor.diagnosis()
+}
+
+test "the alarm takes at most 15 shots with any one setting at either end of its range" {
+  setting = each(recipe.Setting.all)
+  press = soaked_press("{setting.name}={each(setting.low, setting.high)}")
+  expect diagnosis_after_damage(press, 15) is :leaking
+}
+
+test "the alarm is in time on any settings whose first shot fills even one cup" (dials: Dials) {
   var press = soaked_press("")
   press.set(dials.changes())
   run_out(edit press, 1)
   if press.reports[0].shot.cups.all(cup => cup.verdict == :reject(:short)) { return }
 
-  press.damage_valve()
-  run_out(edit press, 30)
-  expect press.monitor.diagnosis() is :leaking
+  expect diagnosis_after_damage(press, 30) is :leaking
 }
 
-// The less pressure and time that a fill takes, the less can leak.
-test "a leak is recognized even on the easiest fill" {
+test "the alarm is in time with full heat and no holding, at the ends of speed and pressure" {
   hot = "rear_temp=300 middle_temp=300 front_temp=300 coolant_temp=80"
   fill = "inject_speed={each(20, 200)} inject_pressure={each(200, 2000)}"
-  var press = soaked_press("{hot} {fill} hold_time=0")
-  press.damage_valve()
-  run_out(edit press, 30)
-  expect press.monitor.diagnosis() is :leaking
+  expect diagnosis_after_damage(soaked_press("{hot} {fill} hold_time=0"), 30) is :leaking
 }
 
 // Whether the next 30 shots, with this transfer position and a sound valve, have no short cup.
@@ -83,45 +101,32 @@ fn diagnosis_on_leanest_fill(take press: Press, purging: Purging?) -> Diagnosis?
   if filling == 0 { return none }
 
   press.set(changes("transfer={transfers[filling - 1]}"))
-  press.damage_valve()
 
   // The first of the 30 may have been in the mold already.
-  run_with_purges(edit press, 29, purging)
-  press.monitor.diagnosis()
+  diagnosis_after_damage(press, 29, purging)
 }
 
-// Each of these makes the melt or the mold hotter, or the fill quicker.
-const runniest = "rear_temp=300 middle_temp=300 front_temp=300 screw_speed=300 back_pressure=250"
-  + " inject_speed=200 hold_time=0 coolant_temp=80"
+const runniest_in_a_hot_mold = "{runniest} coolant_temp=80"
 
-test "a leak is recognized in time on the leanest fill of the runniest melt" {
+test "the alarm is in time on the leanest fill of the runniest melt" {
   others = "shot_size={each(55, 70)} inject_pressure={each(800, 2000)} cool_time={each(0, 4)}"
-  var press = soaked_press("{runniest} {others}")
+  var press = soaked_press("{runniest_in_a_hot_mold} {others}")
   if each(false, true) { run_out(edit press, 100) }  // The mold is then at its hottest.
   purging: Purging? = each(none, Purging { charges: 20, interval: 1 })
   expect diagnosis_on_leanest_fill(press, purging) == :leaking
 }
 
-test "a leak is recognized in time on the leanest fill of any settings, however I purge" (
+test "the alarm is in time on the leanest fill of any settings, however I purge" (
   dials: Dials,
   is_runny: Bool,
   purging: Purging?,
 ) {
-  var press = soaked_press(if is_runny { runniest } else { "" })
+  var press = soaked_press(if is_runny { runniest_in_a_hot_mold } else { "" })
   press.set(dials.changes())
   if diagnosis_on_leanest_fill(press, purging) is some(diagnosis) { expect diagnosis is :leaking }
 }
 
-test "a shot that barely starts to fill the mold hides a leak, until one fills it" {
-  var press = soaked_press("shot_size=50 transfer=45 hold_time=0")
-  press.damage_valve()
-  run_out(edit press, 60)
-  expect press.reports.all(report => report.diagnosis is :sound)
-
-  press.set(changes("shot_size=70 transfer=17 hold_time=2.5"))
-  run_out(edit press, 3)
-  expect press.reports[60..].map(report => report.diagnosis) == [:suspect, :suspect, :leaking]
-}
+// --- A sound valve is never blamed (rule 4) ---
 
 test "a cushion that the technician shrinks isn't blamed on the valve" {
   var press = soaked_press("")
