@@ -1,38 +1,26 @@
-import ./helpers { Percent, Purging, changes, part_way, run_out, run_with_purges, soaked_press }
+import ./helpers {
+  Percent, Purging, changes, part_way, recipe_with, run_out, run_with_purges, soaked_press,
+}
 import ./press { Press }
 import ./recipe { Value }
-import ./shot { Shot }
 
-// Other settings to start from, and then three values for the setting that cures the defect: one
-// that has the defect, one that cures it, and one that goes too far.
-table lesson(defect: Defect) -> (Str, Int, Int, Int) {
-  :short     => ("", 52, 70, 76)
-  :flash     => ("", 1200, 1500, 2400)
-  :crack     => ("", 600, 400, 250)
-  :burn      => ("", 110, 70, 45)
-  :streak    => ("rear_temp=230 middle_temp=240", 300, 230, 195)
-  :unmelt    => ("screw_speed=260 clamp_force=1330", 50, 80, 250)
-  :warp      => ("", 3, 5, 40)
-  :sink      => ("", 250, 400, 600)
-  :flow_mark => ("", 45, 70, 110)
+// Makes `settle` shots and then `shots` more, and returns the main defects of the latter.
+fn main_defects(
+  edit press: Press,
+  settle: Int,
+  shots: Int,
+  purging: Purging? = none,
+) -> List<Defect> {
+  run_with_purges(edit press, settle + shots, purging)
+  press.reports.last_items(shots).flat_map(report => {
+    report.shot.cups.filter_map(cup => if cup.verdict is :reject(main) { main } else { none })
+  })
 }
 
-fn main_defects(shot: Shot) -> List<Defect> {
-  shot.cups.filter_map(cup => if cup.verdict is :reject(main) { main } else { none })
-}
-
-// Returns the main defects of a shot, once the press's heat has settled.
+// The main defects that these settings give in a new press's 20th shot, when its heat has settled.
 fn rejects(written: Str) -> List<Defect> {
   var press = soaked_press(written)
-  run_out(edit press, 20)
-  main_defects(press.reports[19].shot)
-}
-
-// Changes the settings, and returns the main defects of each of the next 20 shots.
-fn shots_after_set(edit press: Press, written: Str) -> List<List<Defect>> {
-  press.set(changes(written))
-  run_out(edit press, 20)
-  press.reports.last_items(20).map(report => main_defects(report.shot))
+  main_defects(edit press, settle: 19, shots: 1)
 }
 
 fn all_cures(defect: Defect) -> List<Adjustment> {
@@ -40,39 +28,8 @@ fn all_cures(defect: Defect) -> List<Adjustment> {
   usual + other_cures(defect)
 }
 
-test "each remedy cures its defect, and brings on another if it's taken too far" {
-  defect = each(Defect.all)
-  Adjustment { direction, setting } = usual_cure(defect)
-  (others, faulty, cured, overdone) = lesson(defect)
-  expect if direction is :raise { faulty < cured < overdone } else { faulty > cured > overdone }
-
-  expect rejects("{others} {setting.name}={faulty}").has(defect)
-  expect rejects("{others} {setting.name}={cured}").is_empty()
-  expect rejects("{others} {setting.name}={overdone}").has(usual_cure(defect).risk())
-}
-
-// Each row has settings that spoil cups, the setting that cures them, and the end of its range.
-test "an adjustment cures one defect, and at the end of its range brings on another" {
-  (faulty, defect, setting, cured, end, risk) = each(
-    ("back_pressure=0", Defect.unmelt, "back_pressure", 80, 250, Defect.flash),
-    ("back_pressure=0", Defect.unmelt, "screw_speed", 100, 30, Defect.flow_mark),
-    ("back_pressure=0", Defect.unmelt, "rear_temp", 250, 300, Defect.streak),
-    ("inject_speed=45", Defect.flow_mark, "middle_temp", 260, 300, Defect.streak),
-    ("inject_speed=45", Defect.flow_mark, "front_temp", 260, 300, Defect.streak),
-    ("rear_temp=300", Defect.streak, "rear_temp", 210, 180, Defect.unmelt),
-    ("hold_time=0", Defect.short, "hold_time", 3, 10, Defect.crack),
-    ("coolant_temp=40", Defect.warp, "coolant_temp", 20, 5, Defect.flow_mark),
-    ("inject_pressure=200", Defect.short, "inject_pressure", 1400, 2000, Defect.flash),
-  )
-
-  expect rejects(faulty).has(defect)
-  expect rejects("{faulty} {setting}={cured}").is_empty()
-  expect rejects("{faulty} {setting}={end}").has(risk)
-}
-
-test "no setting makes six good cups at either end of its range" {
-  setting = each(Setting.all)
-  expect not rejects("{setting.name}={each(setting.low, setting.high)}").is_empty()
+fn moving(setting: Setting, from: Value, to: Value) -> Adjustment {
+  Adjustment { direction: if from < to { :raise } else { :lower }, setting }
 }
 
 // The setting at the end of its range that this adjustment moves toward.
@@ -80,19 +37,65 @@ fn Adjustment.overdone(self) -> Text {
   "{@setting.name}={if @direction is :raise { @setting.high } else { @setting.low }}"
 }
 
+// The value at each tenth of the setting's range, from low to high.
+fn tenths(setting: Setting) -> List<Value> {
+  List.filled_by(11, tenth => part_way(setting, 10 * tenth))
+}
+
+// --- No adjustment is free (rule 6 in NOTES.md) ---
+
+// Each row has settings that spoil cups, their defect, the setting that cures it, a value that
+// does, a value that goes too far, and the defect that this brings on.
+const lessons: List<(Text, Defect, Setting, Value, Value, Defect)> = [
+  // The usual cures, in the order of the defects.
+  ("shot_size=52", :short, :shot_size, 70, 76, :flash),
+  ("clamp_force=1200", :flash, :clamp_force, 1500, 2400, :burn),
+  ("hold_pressure=600", :crack, :hold_pressure, 400, 250, :sink),
+  ("inject_speed=110", :burn, :inject_speed, 70, 45, :flow_mark),
+  ("rear_temp=230 middle_temp=240 front_temp=300", :streak, :front_temp, 230, 195, :flow_mark),
+  ("screw_speed=260 clamp_force=1330 back_pressure=50", :unmelt, :back_pressure, 80, 250, :flash),
+  ("cool_time=3", :warp, :cool_time, 5, 40, :crack),
+  ("hold_pressure=250", :sink, :hold_pressure, 400, 600, :flash),
+  ("inject_speed=45", :flow_mark, :inject_speed, 70, 110, :burn),
+
+  // Others, each taken to the end of its range.
+  ("back_pressure=0", :unmelt, :back_pressure, 80, 250, :flash),
+  ("back_pressure=0", :unmelt, :screw_speed, 100, 30, :flow_mark),
+  ("back_pressure=0", :unmelt, :rear_temp, 250, 300, :streak),
+  ("inject_speed=45", :flow_mark, :middle_temp, 260, 300, :streak),
+  ("inject_speed=45", :flow_mark, :front_temp, 260, 300, :streak),
+  ("rear_temp=300", :streak, :rear_temp, 210, 180, :unmelt),
+  ("hold_time=0", :short, :hold_time, 3, 10, :crack),
+  ("coolant_temp=40", :warp, :coolant_temp, 20, 5, :flow_mark),
+  ("inject_pressure=200", :short, :inject_pressure, 1400, 2000, :flash),
+
+  // These cracks last, while those from cold coolant alone are only in the first shots.
+  ("cool_time=18", :crack, :coolant_temp, 35, 80, :warp),
+]
+
+test "an adjustment cures one defect, and brings on its risk if it's taken too far" {
+  at = each(0..lessons.size)
+  (faulty, defect, setting, cured, overdone, risk) = lessons[at]
+  cure = moving(setting, recipe_with(faulty).value(setting), cured)
+  expect cure == moving(setting, cured, overdone) and cure.risk() == risk
+  if at < Defect.all.size {
+    expect defect == Defect.all[at] and cure == usual_cure(defect)
+  }
+
+  expect rejects(faulty).has(defect)
+  expect rejects("{faulty} {setting.name}={cured}").is_empty()
+  expect rejects("{faulty} {setting.name}={overdone}").has(risk)
+}
+
 test "from the standard recipe, each adjustment brings on its risk at the end of its range" {
   adjustment = Adjustment { direction: each(Direction.all), setting: each(Setting.all) }
   expect rejects(adjustment.overdone()).has(adjustment.risk())
 }
 
-// The setting at each tenth of its range, from low to high.
-fn tenths(setting: Setting) -> List<Text> {
-  List.filled_by(11, tenth => "{setting.name}={part_way(setting, 10 * tenth)}")
-}
-
 test "when one wrong setting spoils cups, none at the end of its range is a cure for free" {
   set_time_limit(120s)
-  faulty = each(tenths(each(Setting.all)))
+  wrong = each(Setting.all)
+  faulty = "{wrong.name}={each(tenths(wrong))}"
   if rejects(faulty).is_empty() { return }
 
   ends = Setting.all.flat_map(setting => {
@@ -102,19 +105,23 @@ test "when one wrong setting spoils cups, none at the end of its range is a cure
   expect ends.filter(written => rejects(written).is_empty()) == []
 }
 
+test "whichever setting caused a defect, a listed cure that works has the risk that it warns of" {
+  set_time_limit(120s)
+  wrong = each(Setting.all)
+  faulty = "{wrong.name}={each(tenths(wrong))}"
+  for cure in Set.of(rejects(faulty).flat_map(defect => all_cures(defect))) {
+    setting = cure.setting
+    expect rejects("{faulty} {cure.overdone()}").has(cure.risk())
+      or not tenths(setting).any(tried => rejects("{faulty} {setting.name}={tried}").is_empty())
+  }
+}
+
 test "an adjustment can be free where another setting caps it" {
   expect rejects("inject_pressure=630").has(:flow_mark)
   expect rejects("inject_pressure=630 inject_speed=200") == []
 }
 
-test "whichever setting caused a defect, a remedy that cures it has the risk that it warns of" {
-  set_time_limit(120s)
-  faulty = each(tenths(each(Setting.all)))
-  for cure in Set.of(rejects(faulty).flat_map(defect => all_cures(defect))) {
-    expect rejects("{faulty} {cure.overdone()}").has(cure.risk())
-      or not tenths(cure.setting).any(tried => rejects("{faulty} {tried}").is_empty())
-  }
-}
+// --- Putting one wrong setting back is a listed cure (rule 7) ---
 
 // Each of these gives a defect that its setting gives in no 20th shot at a tenth of its range.
 const narrow_faults: List<(Setting, Value)> = [
@@ -128,11 +135,11 @@ const narrow_faults: List<(Setting, Value)> = [
 
 fn wrong_values(setting: Setting) -> List<Value> {
   narrow = narrow_faults.filter(fault => fault.0 == setting).map(fault => fault.1)
-  narrow + List.filled_by(11, tenth => part_way(setting, 10 * tenth))
+  narrow + tenths(setting)
 }
 
 fn putting_back(setting: Setting, value: Value) -> Adjustment {
-  Adjustment { direction: if value < setting.standard { :raise } else { :lower }, setting }
+  moving(setting, value, setting.standard)
 }
 
 // When the setting goes wrong, which decides how warm the mold is for the first shots.
@@ -146,12 +153,6 @@ const purgings: List<Purging?> = [
   Purging { charges: 20, interval: 50 },
 ]
 
-// Returns the main defects of the next 60 shots.
-fn defects_seen(edit press: Press, purging: Purging?) -> List<Defect> {
-  run_with_purges(edit press, 60, purging)
-  press.reports.last_items(60).flat_map(report => main_defects(report.shot))
-}
-
 // Returns the main defects that are seen, and whose cures don't include putting the setting back.
 fn misleading_defects(
   setting: Setting,
@@ -163,7 +164,7 @@ fn misleading_defects(
   var press = soaked_press(if onset is :before_heating { faulty } else { "" })
   if onset is :after_a_run { run_out(edit press, 10) }
   press.set(changes(faulty))
-  seen = defects_seen(edit press, purging)
+  seen = main_defects(edit press, settle: 0, shots: 60, purging)
   seen.filter(defect => not all_cures(defect).has(putting_back(setting, value)))
 }
 
@@ -186,8 +187,10 @@ test "putting a setting back is a cure from anywhere in its range, whenever it w
 
 test "with every setting put back, no purge spoils a cup" (purging: Purging) {
   var press = soaked_press("")
-  expect defects_seen(edit press, purging) == []
+  expect main_defects(edit press, settle: 0, shots: 60, purging) == []
 }
+
+// --- Every listed cure works, and has its risk (rule 8) ---
 
 test "each cure turns its defect into six good cups, and then into its risk" {
   defect = each(Defect.all)
@@ -196,22 +199,17 @@ test "each cure turns its defect into six good cups, and then into its risk" {
   for purging in purgings {
     for value in wrong_values(setting).filter(value => putting_back(setting, value) == cure) {
       var press = soaked_press("{setting.name}={value}")
-      if not defects_seen(edit press, purging).has(defect) { continue }
+      if not main_defects(edit press, settle: 0, shots: 60, purging).has(defect) { continue }
 
-      expect shots_after_set(edit press, "{setting.name}={setting.standard}")[19] == []
-      expect shots_after_set(edit press, cure.overdone())[19].has(cure.risk())
+      press.set(changes("{setting.name}={setting.standard}"))
+      expect main_defects(edit press, settle: 19, shots: 1) == []
+      press.set(changes(cure.overdone()))
+      expect main_defects(edit press, settle: 19, shots: 1).has(cure.risk())
       return
     }
   }
 
   panic("no wrong value of {setting.name} gives {defect.name}")
-}
-
-// Cold coolant by itself cracks cups only in the first shots.
-test "warmer coolant also cures cracks that last" {
-  expect rejects("cool_time=18").has(:crack)
-  expect rejects("cool_time=18 coolant_temp=35") == []
-  expect rejects("cool_time=18 coolant_temp=80").has(:warp)
 }
 
 test "a defect's cures are listed once each, in the order of the settings, and risk another" {
