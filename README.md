@@ -139,4 +139,4 @@ The proofs are about the press's state and the commands that reach it. They stop
 
 ## The code
 
-In src/, `talk`, `command` and `reply` are the protocol, and `floor` shares the press and keeps its time. `press` has the cycle and its rules. `barrel`, `screw`, `valve` and `mold` are its parts, `molding` and `part` work out a shot, `inspection` judges the cups, `remedy` has the cures for their defects, and `tally` counts them. `plan` has a study's values, `study` scores them, and `window` finds the window.
+In src/, `talk`, `command` and `reply` are the protocol, and `floor` shares the press and keeps its time. `press` has the cycle and its rules. `barrel`, `screw`, `valve` and `mold` are its parts, `molding` and `part` work out a shot, `inspection` judges the cups, `cures` lists what cures their defects, and `tally` counts them. `plan` has a study's values, `study` scores them, and `window` finds the window.

@@ -2,13 +2,13 @@
 // with `ok` or `error`.
 import ./barrel { Zone, soak_time }
 import ./command { BadCommand, Verb, View }
+import ./cures { Adjustment }
 import ./inspection { Cup, Defect, Verdict }
 import ./mold { Cavity }
 import ./molding { Sample }
 import ./plot
 import ./press { Press, Refusal, Report }
 import ./recipe { Setting, Value }
-import ./remedy { Adjustment }
 import ./study { Step }
 import ./window { Window }
 
@@ -211,9 +211,9 @@ fn advice(cure: Adjustment) -> Text {
 pub fn defects() -> Text {
   var lines = List<Text>()
   for defect in Defect.all {
-    usual = advice(remedy.usual_cure(defect))
+    usual = advice(cures.usual_cure(defect))
     lines.push("defect {defect.name.pad_end(9)} {usual.pad_end(34)} {defect.meaning}")
-    for cure in remedy.other_cures(defect) { lines.push("cure {defect.name} {advice(cure)}") }
+    for cure in cures.other_cures(defect) { lines.push("cure {defect.name} {advice(cure)}") }
   }
 
   listing(lines)

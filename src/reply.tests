@@ -60,7 +60,7 @@ test "each defect's other cures come directly under its line" {
   for defect in Defect.all {
     expect lines[at].starts_with("defect {defect.name} ")
     at += 1
-    for cure in remedy.other_cures(defect) {
+    for cure in cures.other_cures(defect) {
       expect lines[at]
         == "cure {defect.name} {cure.direction.name}={cure.setting.name} risk={cure.risk().name}"
       at += 1
