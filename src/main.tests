@@ -3,12 +3,8 @@ import tasks
 import server/scenarios { checkpoint, close, send_sigterm, wait, write_bytes, write_bytes_until }
 import ./helpers { Dials, runniest }
 import ./inspection { Defect }
-import ./recipe { Setting }
+import ./recipe { Setting, Value }
 import ./reply
-
-fn with_server(scenario: fn()) {
-  scenarios.run(main, settings: ["--listen", "127.0.0.1:8090"], scenario)
-}
 
 // Sends a line on the named connection, and returns what comes back, without any greeting.
 fn send(connection: Str, line: Str) -> Text {
@@ -26,16 +22,67 @@ fn send_and_wait(connection: Str, lines: Str) -> Text {
   answer.bytes().utf8_lossy().trim_prefix(reply.greeting)
 }
 
-fn with_soaked_press(scenario: fn()) {
-  with_server(() => {
-    expect send("ann", "heat on") == "ok\n"
-    wait(70s)
+// Sends each line on a connection of its own, all at once, and returns the replies. A test that
+// calls this runs many times, with the lines arriving in different orders.
+fn race(lines: [Text]) -> List<Text> {
+  simulate(only: [], () => tasks.map_index(lines.size, at => send("client-{at}", lines[at])))
+}
+
+// How far a new press is brought before a test begins. Each includes those before it.
+type Start = cold | heating | soaked | after_one_shot
+
+// Starts a server, makes any `settings` on its cold press, and brings that to `start`.
+fn with_press(start: Start, settings: Str = "", scenario: fn()) {
+  scenarios.run(main, settings: ["--listen", "127.0.0.1:8090"], () => {
+    if not settings.is_empty() { expect send("ann", "set {settings}") == "ok effective=now\n" }
+    if start is not :cold { expect send("ann", "heat on") == "ok\n" }
+    if start is :soaked { soak() }
+    if start is :after_one_shot {
+      expect send_and_wait("ann", "run").ends_with("ok phase=idle shots=1 queued=0\n")
+    }
+
     scenario()
   })
 }
 
+// Waits until the barrel has soaked. It asks seldom, since a race pays for this in every run.
+fn soak() {
+  loop {
+    shown = send("ann", "status").words().filter_map(word => word.strip_prefix("soak_left="))
+    left = Value.read(shown[0]) else panic("soak_left is a number")
+    if left == 0 { return }
+    wait(left.units * 10ms)  // At the default speed, a tenth of the press's second takes 10 ms.
+  }
+}
+
+fn shot_lines(answer: Str) -> List<Text> {
+  answer.lines().filter(line => line.starts_with("shot ")).map(line => Text(line))
+}
+
+// Sends the lines, and returns the line of each shot that comes out until the press is idle.
+fn shots_from(lines: Str) -> List<Text> { shot_lines(send_and_wait("ann", lines)) }
+
+// Sends a purge and straight after it a `run`, and returns that shot's line.
+fn shot_after(purge: Str) -> Text {
+  answer = send_and_wait("ann", "{purge}\nrun")
+  expect answer.starts_with("ok charges=")
+  shot_lines(answer)[0]
+}
+
+// Returns the verdicts in a shot's line.
+fn cups_of(shot: Str) -> Text { shot.cut_text(" cups=").1 else panic("a shot has cups") }
+
+// Sends a `set`, runs 20 shots, and returns the verdicts of the last.
+fn cups_after_set(written: Str) -> Text {
+  shots = shots_from("set {written}\nrun 20")
+  expect shots.size == 20
+  cups_of(shots[19])
+}
+
+fn six(verdict: Str) -> Text { List.filled(6, verdict).join(",") }
+
 test "technicians share one press" with scenarios {
-  with_server(() => {
+  with_press(:cold, () => {
     expect send("ann", "set hold_time=3.5 hold_pressure=450") == "ok effective=now\n"
     listed = send("bob", "settings")
     expect listed.contains("setting hold_time=3.5 unit=s range=0..10\n")
@@ -44,7 +91,7 @@ test "technicians share one press" with scenarios {
 }
 
 test "the press explains its commands and its defects" with scenarios {
-  with_server(() => {
+  with_press(:cold, () => {
     help = send("ann", "help")
     expect help.contains("command heat on|off ")
     expect help.contains("command study NAME FROM TO STEP [settle=N] [shots=N] ")
@@ -54,20 +101,8 @@ test "the press explains its commands and its defects" with scenarios {
   })
 }
 
-// Sends a `set`, runs 20 shots, and returns the verdicts of the last.
-fn cups_after_set(written: Str) -> Text {
-  shots = send_and_wait("ann", "set {written}\nrun 20")
-    .lines()
-    .filter_map(line => line.cut_text(" cups=").1?.trim())
-
-  expect shots.size == 20
-  shots[19]
-}
-
-fn six(verdict: Str) -> Text { List.filled(6, verdict).join(",") }
-
 test "a technician who follows a cure gets good cups, and then its risk" with scenarios {
-  with_soaked_press(() => {
+  with_press(:soaked, () => {
     (line, setting, faulty, spoiled, cured, overdone, risk) = each(
       ("streak lower=rear_temp", "rear_temp", 300, six("streak"), 210, 180, "unmelt"),
       ("short raise=inject_pressure", "inject_pressure", 200, six("short"), 1400, 2000, "flash"),
@@ -91,13 +126,14 @@ test "a technician who follows a cure gets good cups, and then its risk" with sc
 }
 
 test "the list of cures is the same on a cold press and in the middle of a run" with scenarios {
-  with_server(() => {
+  with_press(:cold, () => {
     listed = send("ann", "defects")
     expect listed.lines().count(line => line.starts_with("defect ")) == 9
     expect listed.ends_with("\nok\n")
 
     _ = send("ann", "heat on\nset hold_pressure=700\nrun 100")
-    wait(80s)
+    soak()
+    wait(15s)  // about ten cycles
     status = send("ann", "status")
     expect not status.contains("phase=idle") and not status.contains("shots=0 ")
     expect send("ann", "defects") == listed
@@ -105,7 +141,7 @@ test "the list of cures is the same on a cold press and in the middle of a run" 
 }
 
 test "a set with one bad value changes nothing" with scenarios {
-  with_server(() => {
+  with_press(:cold, () => {
     before = send("ann", "settings")
     expect send("ann", "set hold_time=3 cool_time=61")
       == "error bad_value: cool_time takes 0..60 s, in steps of 0.1\n"
@@ -125,7 +161,7 @@ table Slip     | word: Str          | code: Str {
 }
 
 test "no refused set changes anything, on an idle press or in a cycle" with scenarios {
-  with_soaked_press(() => {
+  with_press(:soaked, () => {
     is_in_cycle = each(false, true)
     if is_in_cycle {
       _ = send("ann", "set cool_time=60 screw_speed=30\nrun")  // This cycle outlasts the test.
@@ -155,7 +191,7 @@ data Attempt { dials: Dials, slip: Slip?, slip_at: u8 }
 type Attempts = List<Attempt> where it.size <= 6
 
 test "the settings are those of the sets that were accepted" (attempts: Attempts) with scenarios {
-  with_server(() => {
+  with_press(:cold, () => {
     var model = Map.of(Setting.all, setting => (setting, setting.standard))
     for attempt in attempts {
       asked = attempt.dials.changes().first_items(40)  // More wouldn't fit on a line.
@@ -180,7 +216,7 @@ test "the settings are those of the sets that were accepted" (attempts: Attempts
 }
 
 test "an unknown command closes only a connection that opens with it" with scenarios {
-  with_server(() => {
+  with_press(:cold, () => {
     before = send("ann", "settings")
     expect write_bytes("mailer", "EHLO there\nset hold_time=9\n", 1s).is_closed()
     expect send("ann", "setings").starts_with("error unknown_command:")
@@ -190,25 +226,25 @@ test "an unknown command closes only a connection that opens with it" with scena
 }
 
 test "a line that is too long is refused" with scenarios {
-  with_server(() => {
+  with_press(:cold, () => {
     expect send("ann", "set hold_time=3".pad_end(1024)) == "ok effective=now\n"
     expect send("ann", "set hold_time=3".pad_end(1025)).starts_with("error too_long:")
   })
 }
 
 test "the barrel heats and soaks as time passes" with scenarios {
-  with_server(() => {
+  with_press(:cold, () => {
     expect send("ann", "status")
       .contains("heat=off rear=20.0 middle=20.0 front=20.0 soak_left=300.0")
     expect send("ann", "heat on") == "ok\n"
-    wait(70s)
+    wait(70s)  // That's 700 s on the press, and heating and soaking take about 650.
     expect send("ann", "status")
       .contains("heat=on rear=210.0 middle=225.0 front=235.0 soak_left=0.0")
   })
 }
 
 test "a run is refused while cold, waits for the soak, and then reports each shot" with scenarios {
-  with_server(() => {
+  with_press(:cold, () => {
     expect send("ann", "run 2").starts_with("error heaters_off:")
     expect send("ann", "heat on\nrun 2") == "ok\nok phase=soaking shots=0 queued=2\n"
     expect send("ann", "heat off").starts_with("error running:")
@@ -228,7 +264,7 @@ test "a run is refused while cold, waits for the soak, and then reports each sho
 }
 
 test "a shot has a verdict for every cup, and a pressure curve" with scenarios {
-  with_soaked_press(() => {
+  with_press(:soaked, () => {
     _ = send_and_wait("ann", "set clamp_force=1200\nrun")
     cups = send("ann", "shot 1")
       .lines()
@@ -244,7 +280,7 @@ test "a shot has a verdict for every cup, and a pressure curve" with scenarios {
 }
 
 test "the press reports a leaking valve until it's replaced" with scenarios {
-  with_soaked_press(() => {
+  with_press(:soaked, () => {
     expect send("instructor", "valve damage") == "ok\n"
     expect send("ann", "status").contains("valve=sound")
     shots = send_and_wait("ann", "run 6")
@@ -256,7 +292,7 @@ test "the press reports a leaking valve until it's replaced" with scenarios {
 }
 
 test "a change during a cycle is shown as pending until that cycle ends" with scenarios {
-  with_soaked_press(() => {
+  with_press(:soaked, () => {
     _ = send("ann", "run 1")
     expect send("bob", "set cool_time=8") == "ok effective=next_cycle\n"
     expect send("bob", "settings").contains("cool_time=5 unit=s range=0..60 next=8\n")
@@ -268,12 +304,9 @@ test "a change during a cycle is shown as pending until that cycle ends" with sc
 }
 
 test "technicians who act at once lose none of each other's changes or orders" with scenarios {
-  with_soaked_press(() => {
+  with_press(:soaked, () => {
     wishes = ["hold_time=3", "cool_time=6", "transfer=18"]
-    _ = simulate(
-      only: [],
-      () => tasks.map_index(3, at => send("client-{at}", "set {wishes[at]}\nrun")),
-    )
+    _ = race(wishes.map(wish => "set {wish}\nrun"))
     expect send_and_wait("ann", "").ends_with("ok phase=idle shots=3 queued=0\n")
 
     listed = send("ann", "settings")
@@ -282,10 +315,8 @@ test "technicians who act at once lose none of each other's changes or orders" w
 }
 
 test "when a run races with switching the heaters off, exactly one is refused" with scenarios {
-  with_server(() => {
-    _ = send("ann", "heat on")
-    lines = ["run", "heat off"]
-    replies = simulate(only: [], () => tasks.map_index(2, at => send("client-{at}", lines[at])))
+  with_press(:heating, () => {
+    replies = race(["run", "heat off"])
     expect replies.count(answer => answer.starts_with("ok")) == 1
     expect replies.count(answer => answer.starts_with("error")) == 1
 
@@ -295,7 +326,7 @@ test "when a run races with switching the heaters off, exactly one is refused" w
 }
 
 test "one technician's stop ends another's wait" with scenarios {
-  with_server(() => {
+  with_press(:cold, () => {
     _ = send("ann", "heat on\nrun 5\nwait")
     expect send("bob", "stop") == "ok phase=idle shots=0 queued=0\n"
     expect send("ann", "") == "ok phase=idle shots=0 queued=0\n"
@@ -303,7 +334,7 @@ test "one technician's stop ends another's wait" with scenarios {
 }
 
 test "a shutdown doesn't wait for an idle client, or for a run" with scenarios {
-  with_server(() => {
+  with_press(:cold, () => {
     _ = send("bob", "heat on\nrun 5\nwait")
     _ = send("ann", "settings")
     since = checkpoint()
@@ -313,16 +344,8 @@ test "a shutdown doesn't wait for an idle client, or for a run" with scenarios {
   })
 }
 
-// Each of the ticket's studies starts on a new press, just after `heat on`.
-fn with_heating_press(scenario: fn()) {
-  with_server(() => {
-    expect send("ann", "heat on") == "ok\n"
-    scenario()
-  })
-}
-
 test "a study holds the settings against every connection until it's stopped" with scenarios {
-  with_heating_press(() => {
+  with_press(:heating, () => {
     before = send("bob", "settings")
     expect send("ann", "study front_temp 190 290 25") == "ok phase=soaking shots=0 queued=75\n"
     during = before.replace("front_temp=235", "front_temp=190")
@@ -342,7 +365,7 @@ test "a study holds the settings against every connection until it's stopped" wi
 }
 
 test "a study that is refused changes nothing" with scenarios {
-  with_heating_press(() => {
+  with_press(:heating, () => {
     before = send("ann", "settings")
     expect send("ann", "study colour 1 2 1").starts_with("error unknown_setting:")
     expect send("ann", "study cool_time 0 61 5").starts_with("error bad_value:")
@@ -361,20 +384,19 @@ test "a study that is refused changes nothing" with scenarios {
 }
 
 test "a study goes on after its technician has left, and its shots are ordinary" with scenarios {
-  with_heating_press(() => {
+  with_press(:heating, () => {
     _ = send("ann", "study hold_pressure 300 500 100 settle=1 shots=1")
     close("ann")
     shots = send_and_wait("bob", "")
-    expect shots.count("shot ") == 6
+    expect shot_lines(shots).size == 6
     expect shots == send("bob", "history").replace("ok\n", "ok phase=idle shots=6 queued=0\n")
     expect send("bob", "counts").contains("total shots=6 good=36 ")
   })
 }
 
 test "when a study races with a run or another study, exactly one is refused" with scenarios {
-  with_heating_press(() => {
-    lines = ["study cool_time 4 6 1", each("run", "study hold_time 2 3 1")]
-    replies = simulate(only: [], () => tasks.map_index(2, at => send("client-{at}", lines[at])))
+  with_press(:heating, () => {
+    replies = race(["study cool_time 4 6 1", each("run", "study hold_time 2 3 1")])
     accepted = replies.filter_map(answer => answer.strip_prefix("ok ")?.trim())
     expect accepted.size == 1 and replies.count(answer => answer.starts_with("error")) == 1
     expect send("ann", "status").starts_with("press {accepted[0]} ")
@@ -394,12 +416,12 @@ fn read_study() -> Text {
 // Runs a study that has this many cycles to its end, and reads it.
 fn finish_study(arguments: Str, cycles: Int) -> Text {
   expect send("ann", "study {arguments}").ends_with(" queued={cycles}\n")
-  expect send_and_wait("ann", "").count("shot ") == cycles
+  expect shots_from("").size == cycles
   read_study()
 }
 
 test "a study scores every value, even by shots that the history has dropped" with scenarios {
-  with_heating_press(() => {
+  with_press(:heating, () => {
     expect finish_study("hold_pressure 100 700 100", cycles: 105) == """
       study setting=hold_pressure state=done
       step value=100 shots=5 short=5 sink=25 good_per_hour=0 valve=sound
@@ -425,7 +447,7 @@ test "a study scores every value, even by shots that the history has dropped" wi
 }
 
 test "a study that goes down lists its steps in the order in which they ran" with scenarios {
-  with_heating_press(() => {
+  with_press(:heating, () => {
     expect finish_study("cool_time 20 0 5", cycles: 75) == """
       study setting=cool_time state=done
       step value=20 shots=5 good=5 crack=25 good_per_hour=127 valve=sound
@@ -441,7 +463,7 @@ test "a study that goes down lists its steps in the order in which they ran" wit
 }
 
 test "a study runs on the technician's other settings, and leaves them" with scenarios {
-  with_heating_press(() => {
+  with_press(:heating, () => {
     _ = send("ann", "set clamp_force=1000")
     steps = finish_study("hold_pressure 300 500 100", cycles: 45).lines().map(line => "{line}")
     expect steps[1].starts_with("step value=300 shots=5 good=25 flash=5 good_per_hour=")
@@ -455,7 +477,7 @@ test "a study runs on the technician's other settings, and leaves them" with sce
 }
 
 test "each step has the valve's diagnosis at its latest shot" with scenarios {
-  with_heating_press(() => {
+  with_press(:heating, () => {
     _ = send("ann", "valve damage")
     shown = finish_study("clamp_force 1500 1600 100 settle=0 shots=3", cycles: 6)
     steps = shown.lines().filter(line => line.starts_with("step "))
@@ -465,7 +487,7 @@ test "each step has the valve's diagnosis at its latest shot" with scenarios {
 }
 
 test "the latest study is shown until another is accepted" with scenarios {
-  with_heating_press(() => {
+  with_press(:heating, () => {
     shown = finish_study("hold_time 2.5 3 0.5 settle=0 shots=1", cycles: 2)
     expect shown.contains("\nstep value=2.5 ") and shown.contains("\nstep value=3 ")
     _ = send_and_wait("ann", "set hold_time=0\nrun 2")
@@ -478,14 +500,14 @@ test "the latest study is shown until another is accepted" with scenarios {
 }
 
 test "without settling shots, a mold that has yet to warm gives too wide a window" with scenarios {
-  with_heating_press(() => {
+  with_press(:heating, () => {
     expect finish_study("coolant_temp 35 60 15 shots=1 settle=0", cycles: 2)
       .ends_with("\nwindow low=35 high=50 below=untried above=untried\nok\n")
   })
 }
 
 test "settling shots let the mold warm before a value is scored" with scenarios {
-  with_heating_press(() => {
+  with_press(:heating, () => {
     shown = finish_study("coolant_temp 35 60 15", cycles: 30)
     expect shown.contains("\nstep value=50 shots=5 good=5 warp=25 good_per_hour=")
     expect shown.ends_with("\nwindow low=35 high=35 below=untried above=warp\nok\n")
@@ -493,7 +515,7 @@ test "settling shots let the mold warm before a value is scored" with scenarios 
 }
 
 test "a study soaks before each new heat, which costs nothing from its rate" with scenarios {
-  with_heating_press(() => {
+  with_press(:heating, () => {
     _ = send("ann", "study front_temp 190 290 25")
     var soaks = List<Int>()
     while not read_study().contains("state=done") {
@@ -514,30 +536,22 @@ test "a study soaks before each new heat, which costs nothing from its rate" wit
   })
 }
 
-// Each of the ticket's purges starts on a new press that has made one shot.
-fn with_one_shot(scenario: fn()) {
-  with_heating_press(() => {
-    expect send_and_wait("ann", "run").ends_with("ok phase=idle shots=1 queued=0\n")
-    scenario()
-  })
-}
-
 test "a purge is no shot, and leaves the next cycle a whole charge to make" with scenarios {
-  with_one_shot(() => {
+  with_press(:after_one_shot, () => {
     before = send("ann", "counts\nhistory\nsettings")
     expect send("ann", "purge 2") == "ok charges=2\n"
     status = send("ann", "status")
     expect status.contains(" shots=1 ") and status.contains(" revolutions=28.0 ")
     expect send("ann", "counts\nhistory\nsettings") == before
 
-    shots = send_and_wait("ann", "run 2").lines().filter(line => line.starts_with("shot "))
+    shots = shots_from("run 2")
     expect shots.size == 2 and shots.all(line => line.ends_with(" valve=sound cups={six("good")}"))
     expect shots[0].starts_with("shot 2 cycle=13.7 ") and shots[1].starts_with("shot 3 cycle=13.2 ")
   })
 }
 
 test "a purge uses the settings in force" with scenarios {
-  with_one_shot(() => {
+  with_press(:after_one_shot, () => {
     _ = send("ann", "purge 2\nset shot_size=50")
     expect send("ann", "purge 3") == "ok charges=3\n"
     expect send("ann", "status").contains(" revolutions=49.0 ")
@@ -545,23 +559,23 @@ test "a purge uses the settings in force" with scenarios {
 }
 
 test "a purge clears spoiled melt, if it has enough charges" with scenarios {
-  with_one_shot(() => {
+  with_press(:after_one_shot, () => {
     for heat in [300, 235] {
-      expect send_and_wait("ann", "set front_temp={heat}\nrun").contains(" cups={six("streak")}\n")
+      expect cups_of(shots_from("set front_temp={heat}\nrun")[0]) == six("streak")
     }
 
     (line, charges, verdict, good, streaked) =
       each(("purge", 10, "good", 12, 12), ("purge 1", 1, "streak", 6, 18))
 
     expect send("ann", line) == "ok charges={charges}\n"
-    expect send_and_wait("ann", "run").contains(" cups={six(verdict)}\n")
+    expect cups_of(shots_from("run")[0]) == six(verdict)
     expect send("ann", "counts")
       .contains("total shots=4 good={good} short=0 flash=0 crack=0 burn=0 streak={streaked} ")
   })
 }
 
 test "a purge doesn't clear the valve's alarm" with scenarios {
-  with_one_shot(() => {
+  with_press(:after_one_shot, () => {
     _ = send_and_wait("ann", "valve damage\nrun 20")
     expect send("ann", "status").contains(" valve=leaking\n")
     expect send("ann", "purge 20") == "ok charges=20\n"
@@ -571,7 +585,7 @@ test "a purge doesn't clear the valve's alarm" with scenarios {
 }
 
 test "a purge is refused until a run has ended" with scenarios {
-  with_one_shot(() => {
+  with_press(:after_one_shot, () => {
     _ = send("ann", "run 1000")
     expect send("ann", "purge").starts_with("error running:")
     expect send("ann", "purge 0").starts_with("error usage:")
@@ -581,7 +595,7 @@ test "a purge is refused until a run has ended" with scenarios {
 }
 
 test "a purge is refused during a study, and leaves its scores afterward" with scenarios {
-  with_one_shot(() => {
+  with_press(:after_one_shot, () => {
     _ = send("ann", "study hold_pressure 300 500 100")
     expect send("ann", "purge").starts_with("error running:")
     _ = send_and_wait("ann", "")
@@ -593,7 +607,7 @@ test "a purge is refused during a study, and leaves its scores afterward" with s
 }
 
 test "a malformed purge doesn't turn the screw" with scenarios {
-  with_one_shot(() => {
+  with_press(:after_one_shot, () => {
     for rest in ["0", "21", "1.5", "all", "2 2"] {
       expect send("ann", "purge {rest}") == "error usage: purge [1..20]\n"
       expect send("ann", "status").contains(" revolutions=9.8 ")
@@ -602,7 +616,7 @@ test "a malformed purge doesn't turn the screw" with scenarios {
 }
 
 test "a purge is refused until the barrel has soaked" with scenarios {
-  with_server(() => {
+  with_press(:cold, () => {
     expect send("ann", "purge").starts_with("error heaters_off:")
     _ = send("ann", "heat on")
     expect send("ann", "purge").starts_with("error not_soaked:")
@@ -611,7 +625,7 @@ test "a purge is refused until the barrel has soaked" with scenarios {
     _ = send("ann", "stop")
     expect send("ann", "status").contains(" revolutions=0.0 ")
 
-    wait(70s)
+    soak()
     expect send("ann", "purge") == "ok charges=10\n"
     _ = send("ann", "set front_temp=200")
     expect send("ann", "purge").starts_with("error not_soaked:")
@@ -620,39 +634,18 @@ test "a purge is refused until the barrel has soaked" with scenarios {
 }
 
 test "a purge that races with a run is done whole before it, or refused" with scenarios {
-  with_soaked_press(() => {
+  with_press(:soaked, () => {
     _ = send("ann", "set cool_time=60")  // The cycle outlasts the race.
-    lines = ["purge 2", "run"]
-    replies = simulate(only: [], () => tasks.map_index(2, at => send("client-{at}", lines[at])))
+    replies = race(["purge 2", "run"])
     has_purged = replies[0] == "ok charges=2\n"
     expect has_purged or replies[0].starts_with("error running:")
-    expect send_and_wait("ann", "").contains(" cups=")
+    expect shots_from("").size == 1
     expect send("ann", "status").contains(" revolutions={if has_purged { 29.3 } else { 9.8 }} ")
   })
 }
 
-// Makes the settings on a new press, and lets its barrel soak.
-fn with_press_soaked_at(written: Str, scenario: fn()) {
-  with_heating_press(() => {
-    expect send("ann", "set {written}") == "ok effective=now\n"
-    soak()
-    scenario()
-  })
-}
-
-fn soak() {
-  while not send("ann", "status").contains(" soak_left=0.0\n") { wait(1s) }
-}
-
-// Sends a purge and straight after it a `run`, and returns that shot's line.
-fn shot_after(purge: Str) -> Text {
-  answer = send_and_wait("ann", "{purge}\nrun")
-  expect answer.starts_with("ok charges=")
-  answer.lines().first_where(line => line.starts_with("shot ")) else panic("no shot came out")
-}
-
 test "low back pressure marks a cup after a purge, and `defects` has the cure" with scenarios {
-  with_press_soaked_at("back_pressure=20", () => {
+  with_press(:soaked, "back_pressure=20", () => {
     expect shot_after("purge")
       == "shot 1 cycle=13.1 cushion=10.05 valve=sound cups=good,good,good,good,good,flow_mark"
     expect send("ann", "defects").contains("""
@@ -664,14 +657,14 @@ test "low back pressure marks a cup after a purge, and `defects` has the cure" w
 }
 
 test "more back pressure cures that flow mark, and too much flashes the cups" with scenarios {
-  with_press_soaked_at("back_pressure=20", () => {
-    expect shot_after("purge\nset back_pressure=80").ends_with(" cups={six("good")}")
+  with_press(:soaked, "back_pressure=20", () => {
+    expect cups_of(shot_after("purge\nset back_pressure=80")) == six("good")
     expect cups_after_set("back_pressure=250") == six("flash")
   })
 }
 
 test "a purge uncovers a warp from too much front heat, and `defects` has the cure" with scenarios {
-  with_press_soaked_at("front_temp=300", () => {
+  with_press(:soaked, "front_temp=300", () => {
     // These are sent together, since even a short pause would let the mold cool.
     lines = "run 50\nwait\npurge\nrun\nwait\n"
     _ = write_bytes_until("ann", lines, 5m, so_far => so_far.bytes().contains("idle shots=51 "))
@@ -688,7 +681,7 @@ const in_a_hot_mold = "shot_size=55 transfer=4.4 coolant_temp=80 cool_time=0"
 
 test "a leak is reported by the 30th shot, even with a purge before each" with scenarios {
   (others, purge) = each(("", "purge 20"), ("", "purge"), (in_a_hot_mold, "purge 20"))
-  with_press_soaked_at("{lean_fill} {others}", () => {
+  with_press(:soaked, "{lean_fill} {others}", () => {
     expect send("instructor", "valve damage") == "ok\n"
     for _ in 1..30 { _ = shot_after(purge) }
     last = shot_after(purge)
@@ -697,7 +690,7 @@ test "a leak is reported by the 30th shot, even with a purge before each" with s
 }
 
 test "with a sound valve, those steps fill every cup and blame nothing" with scenarios {
-  with_press_soaked_at("{lean_fill} {each("", in_a_hot_mold)}", () => {
+  with_press(:soaked, "{lean_fill} {each("", in_a_hot_mold)}", () => {
     for _ in 0..30 {
       line = shot_after("purge 20")
       expect line.contains(" valve=sound ") and not line.contains("short")
@@ -706,28 +699,27 @@ test "with a sound valve, those steps fill every cup and blame nothing" with sce
 }
 
 test "a leak creeps in on the standard recipe" with scenarios {
-  with_one_shot(() => {
-    shots =
-      send_and_wait("ann", "valve damage\nrun 5").lines().filter(line => line.starts_with("shot "))
+  with_press(:after_one_shot, () => {
+    shots = shots_from("valve damage\nrun 5")
     expect shots[0].starts_with("shot 2 ") and shots[0].contains(" valve=sound ")
     expect shots[4].starts_with("shot 6 ") and shots[4].contains(" valve=leaking ")
   })
 }
 
 test "once the barrel has soaked, a purge before each shot keeps streaks away" with scenarios {
-  with_one_shot(() => {
+  with_press(:after_one_shot, () => {
     _ = send("ann", "set front_temp=300")
     expect send("ann", "purge").starts_with("error not_soaked:")
     soak()
     for number in 2..=4 {
       line = shot_after("purge")
-      expect line.starts_with("shot {number} ") and line.ends_with(" cups={six("good")}")
+      expect line.starts_with("shot {number} ") and cups_of(line) == six("good")
     }
   })
 }
 
 test "the first shot of the standard recipe has exact readings" with scenarios {
-  with_one_shot(() => {
+  with_press(:after_one_shot, () => {
     shown = send("ann", "shot")
     expect shown.contains(
       "\nreadings fill_time=0.80 peak_pressure=1045 melt_temp=228.7 weight=70.55\n"
@@ -752,11 +744,11 @@ const edges: List<(Text, Text, Text)> = [
 test "cups are good just inside a setting's window, and spoiled just outside it" with scenarios {
   (inside, outside, spoiled) = each(edges)
   (written, cups) = each((inside, six("good")), (outside, spoiled))
-  with_server(() => { expect cups_after_set("{written}\nheat on") == cups })
+  with_press(:heating, written, () => { expect cups_of(shots_from("run 20")[19]) == cups })
 }
 
 test "damaging a damaged valve doesn't start its wear again" with scenarios {
-  with_heating_press(() => {
+  with_press(:heating, () => {
     _ = send_and_wait("ann", "valve damage\nrun 3")
     _ = send_and_wait("ann", "valve damage\nrun 2")
     diagnoses =
@@ -766,7 +758,7 @@ test "damaging a damaged valve doesn't start its wear again" with scenarios {
 }
 
 test "a client that stalls partway through a line is dropped after a minute" with scenarios {
-  with_server(() => {
+  with_press(:cold, () => {
     _ = send("ann", "")  // This takes the greeting.
     early = write_bytes("ann", "stat", 59s)
     expect early.bytes().is_empty() and not early.is_closed()
@@ -776,7 +768,7 @@ test "a client that stalls partway through a line is dropped after a minute" wit
 }
 
 test "`wait` on an idle press ends at once, and orders add up until a stop" with scenarios {
-  with_server(() => {
+  with_press(:cold, () => {
     expect send("ann", "wait") == "ok phase=idle shots=0 queued=0\n"
     _ = send("ann", "heat on\nrun 1000000")
     expect send("ann", "run 1000000") == "ok phase=soaking shots=0 queued=2000000\n"
@@ -786,7 +778,7 @@ test "`wait` on an idle press ends at once, and orders add up until a stop" with
 }
 
 test "a bad option exits with 2, and a port that's in use with 1" with scenarios {
-  with_server(() => {
+  with_press(:cold, () => {
     for options in [
       "--listen 127.0.0.1:8091 --speed 0",
       "--listen 127.0.0.1:8091 --speed 1001",
