@@ -11,7 +11,7 @@ fn send(connection: Str, line: Str) -> Text {
   write_bytes(connection, "{line}\n", 1s).bytes().utf8_lossy().trim_prefix(reply.greeting)
 }
 
-// Sends lines that end with `wait`, and returns what comes back until the press is idle.
+// Sends the lines and then `wait`, and returns what comes back until the press is idle.
 fn send_and_wait(connection: Str, lines: Str) -> Text {
   answer = write_bytes_until(
     connection,
@@ -81,12 +81,20 @@ fn cups_after_set(written: Str) -> Text {
 
 fn six(verdict: Str) -> Text { List.filled(6, verdict).join(",") }
 
-test "technicians share one press" with scenarios {
+// --- The program and its connections ---
+
+test "a bad option exits with 2, and a port that's in use with 1" with scenarios {
   with_press(:cold, () => {
-    expect send("ann", "set hold_time=3.5 hold_pressure=450") == "ok effective=now\n"
-    listed = send("bob", "settings")
-    expect listed.contains("setting hold_time=3.5 unit=s range=0..10\n")
-    expect listed.contains("setting hold_pressure=450 unit=bar range=0..1000\n")
+    for options in [
+      "--listen 127.0.0.1:8091 --speed 0",
+      "--listen 127.0.0.1:8091 --speed 1001",
+      "",
+    ] {
+      expect scenarios.run_command(options).exit_code == 2
+    }
+
+    expect scenarios.run_command("--listen 127.0.0.1:8090").exit_code == 1
+    expect send("ann", "heat on") == "ok\n"
   })
 }
 
@@ -101,42 +109,64 @@ test "the press explains its commands and its defects" with scenarios {
   })
 }
 
-test "a technician who follows a cure gets good cups, and then its risk" with scenarios {
-  with_press(:soaked, () => {
-    (line, setting, faulty, spoiled, cured, overdone, risk) = each(
-      ("streak lower=rear_temp", "rear_temp", 300, six("streak"), 210, 180, "unmelt"),
-      ("short raise=inject_pressure", "inject_pressure", 200, six("short"), 1400, 2000, "flash"),
-      ("crack lower=cool_time", "cool_time", 60, six("crack"), 5, 0, "warp"),
-      (
-        "burn lower=clamp_force",
-        "clamp_force",
-        2500,
-        "good,good,good,burn,good,good",
-        1500,
-        500,
-        "flash",
-      ),
-    )
-
-    expect cups_after_set("{setting}={faulty}") == spoiled
-    expect send("ann", "defects").contains("\ncure {line} risk={risk}\n")
-    expect cups_after_set("{setting}={cured}") == six("good")
-    expect cups_after_set("{setting}={overdone}") == six(risk)
+test "an unknown command closes only a connection that opens with it" with scenarios {
+  with_press(:cold, () => {
+    before = send("ann", "settings")
+    expect write_bytes("mailer", "EHLO there\nset hold_time=9\n", 1s).is_closed()
+    expect send("ann", "setings").starts_with("error unknown_command:")
+    expect send("ann", "\r\nsettings\r") == before
+    expect write_bytes("ann", "quit\n", 1s).is_closed()
   })
 }
 
-test "the list of cures is the same on a cold press and in the middle of a run" with scenarios {
+test "a line that is too long is refused" with scenarios {
   with_press(:cold, () => {
-    listed = send("ann", "defects")
-    expect listed.lines().count(line => line.starts_with("defect ")) == 9
-    expect listed.ends_with("\nok\n")
+    expect send("ann", "set hold_time=3".pad_end(1024)) == "ok effective=now\n"
+    expect send("ann", "set hold_time=3".pad_end(1025)).starts_with("error too_long:")
+  })
+}
 
-    _ = send("ann", "heat on\nset hold_pressure=700\nrun 100")
-    soak()
-    wait(15s)  // about ten cycles
-    status = send("ann", "status")
-    expect not status.contains("phase=idle") and not status.contains("shots=0 ")
-    expect send("ann", "defects") == listed
+test "a client that stalls partway through a line is dropped after a minute" with scenarios {
+  with_press(:cold, () => {
+    _ = send("ann", "")  // This takes the greeting.
+    early = write_bytes("ann", "stat", 59s)
+    expect early.bytes().is_empty() and not early.is_closed()
+    late = write_bytes("ann", "", 2s)
+    expect late.bytes().is_empty() and late.is_closed()
+  })
+}
+
+test "a shutdown doesn't wait for an idle client, or for a run" with scenarios {
+  with_press(:cold, () => {
+    _ = send("bob", "heat on\nrun 5\nwait")
+    _ = send("ann", "settings")
+    since = checkpoint()
+    send_sigterm()
+    expect since.exit_codes() == [0]
+    expect checkpoint().at - since.at < 1000
+  })
+}
+
+// --- Settings ---
+
+test "technicians share one press" with scenarios {
+  with_press(:cold, () => {
+    expect send("ann", "set hold_time=3.5 hold_pressure=450") == "ok effective=now\n"
+    listed = send("bob", "settings")
+    expect listed.contains("setting hold_time=3.5 unit=s range=0..10\n")
+    expect listed.contains("setting hold_pressure=450 unit=bar range=0..1000\n")
+  })
+}
+
+test "a change during a cycle is shown as pending until that cycle ends" with scenarios {
+  with_press(:soaked, () => {
+    _ = send("ann", "run 1")
+    expect send("bob", "set cool_time=8") == "ok effective=next_cycle\n"
+    expect send("bob", "settings").contains("cool_time=5 unit=s range=0..60 next=8\n")
+
+    shots = send_and_wait("ann", "run 1")
+    expect shots.contains("shot 1 cycle=13.7 ") and shots.contains("shot 2 cycle=16.2 ")
+    expect send("bob", "settings").contains("cool_time=8 unit=s range=0..60\n")
   })
 }
 
@@ -215,22 +245,7 @@ test "the settings are those of the sets that were accepted" (attempts: Attempts
   })
 }
 
-test "an unknown command closes only a connection that opens with it" with scenarios {
-  with_press(:cold, () => {
-    before = send("ann", "settings")
-    expect write_bytes("mailer", "EHLO there\nset hold_time=9\n", 1s).is_closed()
-    expect send("ann", "setings").starts_with("error unknown_command:")
-    expect send("ann", "\r\nsettings\r") == before
-    expect write_bytes("ann", "quit\n", 1s).is_closed()
-  })
-}
-
-test "a line that is too long is refused" with scenarios {
-  with_press(:cold, () => {
-    expect send("ann", "set hold_time=3".pad_end(1024)) == "ok effective=now\n"
-    expect send("ann", "set hold_time=3".pad_end(1025)).starts_with("error too_long:")
-  })
-}
+// --- Heating, runs and shots ---
 
 test "the barrel heats and soaks as time passes" with scenarios {
   with_press(:cold, () => {
@@ -263,6 +278,24 @@ test "a run is refused while cold, waits for the soak, and then reports each sho
   })
 }
 
+test "`wait` on an idle press ends at once, and orders add up until a stop" with scenarios {
+  with_press(:cold, () => {
+    expect send("ann", "wait") == "ok phase=idle shots=0 queued=0\n"
+    _ = send("ann", "heat on\nrun 1000000")
+    expect send("ann", "run 1000000") == "ok phase=soaking shots=0 queued=2000000\n"
+    expect send("ann", "stop") == "ok phase=idle shots=0 queued=0\n"
+    expect send("ann", "quit") == "ok bye\n"
+  })
+}
+
+test "one technician's stop ends another's wait" with scenarios {
+  with_press(:cold, () => {
+    _ = send("ann", "heat on\nrun 5\nwait")
+    expect send("bob", "stop") == "ok phase=idle shots=0 queued=0\n"
+    expect send("ann", "") == "ok phase=idle shots=0 queued=0\n"
+  })
+}
+
 test "a shot has a verdict for every cup, and a pressure curve" with scenarios {
   with_press(:soaked, () => {
     _ = send_and_wait("ann", "set clamp_force=1200\nrun")
@@ -279,6 +312,116 @@ test "a shot has a verdict for every cup, and a pressure curve" with scenarios {
   })
 }
 
+test "the first shot of the standard recipe has exact readings" with scenarios {
+  with_press(:after_one_shot, () => {
+    shown = send("ann", "shot")
+    expect shown.contains(
+      "\nreadings fill_time=0.80 peak_pressure=1045 melt_temp=228.7 weight=70.55\n"
+    )
+    expect shown.contains(
+      "\ncup 5 verdict=good filled=100% weight=12.43 peak_pressure=343 eject_temp=47.9\n"
+    )
+  })
+}
+
+// --- Defects and their cures ---
+
+// Settings on either side of an edge of a window, and the cups that the second gives.
+const edges: List<(Text, Text, Text)> = [
+  ("inject_pressure=1600", "inject_pressure=1650", "good,flash,good,good,good,good"),
+  ("coolant_temp=11", "coolant_temp=10", "good,good,good,good,good,flow_mark"),
+  ("cool_time=17", "cool_time=18", "good,crack,good,good,crack,good"),
+  ("shot_size=88 transfer=35", "shot_size=90 transfer=37", "sink,sink,good,sink,good,sink"),
+  ("back_pressure=120", "back_pressure=150", "good,flash,good,good,good,good"),
+  ("screw_speed=60", "screw_speed=55", "good,good,good,good,good,flow_mark"),
+  ("rear_temp=194", "rear_temp=192", six("unmelt")),
+]
+
+test "cups are good just inside a setting's window, and spoiled just outside it" with scenarios {
+  (inside, outside, spoiled) = each(edges)
+  (written, cups) = each((inside, six("good")), (outside, spoiled))
+  with_press(:heating, written, () => { expect cups_of(shots_from("run 20")[19]) == cups })
+}
+
+test "a technician who follows a cure gets good cups, and then its risk" with scenarios {
+  with_press(:soaked, () => {
+    (line, setting, faulty, spoiled, cured, overdone, risk) = each(
+      ("streak lower=rear_temp", "rear_temp", 300, six("streak"), 210, 180, "unmelt"),
+      ("short raise=inject_pressure", "inject_pressure", 200, six("short"), 1400, 2000, "flash"),
+      ("crack lower=cool_time", "cool_time", 60, six("crack"), 5, 0, "warp"),
+      (
+        "burn lower=clamp_force",
+        "clamp_force",
+        2500,
+        "good,good,good,burn,good,good",
+        1500,
+        500,
+        "flash",
+      ),
+    )
+
+    expect cups_after_set("{setting}={faulty}") == spoiled
+    expect send("ann", "defects").contains("\ncure {line} risk={risk}\n")
+    expect cups_after_set("{setting}={cured}") == six("good")
+    expect cups_after_set("{setting}={overdone}") == six(risk)
+  })
+}
+
+test "the list of cures is the same on a cold press and in the middle of a run" with scenarios {
+  with_press(:cold, () => {
+    listed = send("ann", "defects")
+    expect listed.lines().count(line => line.starts_with("defect ")) == 9
+    expect listed.ends_with("\nok\n")
+
+    _ = send("ann", "heat on\nset hold_pressure=700\nrun 100")
+    soak()
+    wait(15s)  // about ten cycles
+    status = send("ann", "status")
+    expect not status.contains("phase=idle") and not status.contains("shots=0 ")
+    expect send("ann", "defects") == listed
+  })
+}
+
+test "low back pressure marks a cup after a purge, and `defects` has the cure" with scenarios {
+  with_press(:soaked, "back_pressure=20", () => {
+    expect shot_after("purge")
+      == "shot 1 cycle=13.1 cushion=10.05 valve=sound cups=good,good,good,good,good,flow_mark"
+    expect send("ann", "defects").contains("""
+      cure flow_mark raise=screw_speed risk=unmelt
+      cure flow_mark raise=back_pressure risk=flash
+      cure flow_mark raise=inject_pressure risk=flash
+      """)
+  })
+}
+
+test "more back pressure cures a flow mark after a purge, and too much flashes" with scenarios {
+  with_press(:soaked, "back_pressure=20", () => {
+    expect cups_of(shot_after("purge\nset back_pressure=80")) == six("good")
+    expect cups_after_set("back_pressure=250") == six("flash")
+  })
+}
+
+test "a purge uncovers a warp from too much front heat, and `defects` has the cure" with scenarios {
+  with_press(:soaked, "front_temp=300", () => {
+    // These are sent together, since even a short pause would let the mold cool.
+    lines = "run 50\nwait\npurge\nrun\nwait\n"
+    _ = write_bytes_until("ann", lines, 5m, so_far => so_far.bytes().contains("idle shots=51 "))
+    expect send("ann", "shot 50").count(" verdict=streak ") == 6
+    expect send("ann", "shot 51").contains("\ncup 3 verdict=warp ")
+    expect send("ann", "defects").contains("\ncure warp lower=front_temp risk=flow_mark\n")
+  })
+}
+
+// --- The valve ---
+
+test "a leak creeps in on the standard recipe" with scenarios {
+  with_press(:after_one_shot, () => {
+    shots = shots_from("valve damage\nrun 5")
+    expect shots[0].starts_with("shot 2 ") and shots[0].contains(" valve=sound ")
+    expect shots[4].starts_with("shot 6 ") and shots[4].contains(" valve=leaking ")
+  })
+}
+
 test "the press reports a leaking valve until it's replaced" with scenarios {
   with_press(:soaked, () => {
     expect send("instructor", "valve damage") == "ok\n"
@@ -291,56 +434,87 @@ test "the press reports a leaking valve until it's replaced" with scenarios {
   })
 }
 
-test "a change during a cycle is shown as pending until that cycle ends" with scenarios {
-  with_press(:soaked, () => {
-    _ = send("ann", "run 1")
-    expect send("bob", "set cool_time=8") == "ok effective=next_cycle\n"
-    expect send("bob", "settings").contains("cool_time=5 unit=s range=0..60 next=8\n")
-
-    shots = send_and_wait("ann", "run 1")
-    expect shots.contains("shot 1 cycle=13.7 ") and shots.contains("shot 2 cycle=16.2 ")
-    expect send("bob", "settings").contains("cool_time=8 unit=s range=0..60\n")
-  })
-}
-
-test "technicians who act at once lose none of each other's changes or orders" with scenarios {
-  with_press(:soaked, () => {
-    wishes = ["hold_time=3", "cool_time=6", "transfer=18"]
-    _ = race(wishes.map(wish => "set {wish}\nrun"))
-    expect send_and_wait("ann", "").ends_with("ok phase=idle shots=3 queued=0\n")
-
-    listed = send("ann", "settings")
-    expect wishes.all(wish => listed.contains("setting {wish} "))
-  })
-}
-
-test "when a run races with switching the heaters off, exactly one is refused" with scenarios {
+test "damaging a damaged valve doesn't start its wear again" with scenarios {
   with_press(:heating, () => {
-    replies = race(["run", "heat off"])
-    expect replies.count(answer => answer.starts_with("ok")) == 1
-    expect replies.count(answer => answer.starts_with("error")) == 1
+    _ = send_and_wait("ann", "valve damage\nrun 3")
+    _ = send_and_wait("ann", "valve damage\nrun 2")
+    diagnoses =
+      send("ann", "history").words().filter_map(word => word.strip_prefix("valve=")).join(" ")
+    expect diagnoses == "sound sound suspect suspect leaking"
+  })
+}
 
+test "a purge doesn't clear the valve's alarm" with scenarios {
+  with_press(:after_one_shot, () => {
+    _ = send_and_wait("ann", "valve damage\nrun 20")
+    expect send("ann", "status").contains(" valve=leaking\n")
+    expect send("ann", "purge 20") == "ok charges=20\n"
     status = send("ann", "status")
-    expect status.contains("heat=on") == status.contains("queued=1")
+    expect status.contains(" valve=leaking\n") and status.contains(" shots=21 ")
   })
 }
 
-test "one technician's stop ends another's wait" with scenarios {
-  with_press(:cold, () => {
-    _ = send("ann", "heat on\nrun 5\nwait")
-    expect send("bob", "stop") == "ok phase=idle shots=0 queued=0\n"
-    expect send("ann", "") == "ok phase=idle shots=0 queued=0\n"
+// With this transfer position, the runniest melt only just fills the mold.
+const lean_fill = "{runniest} inject_pressure=2000 transfer=19.2"
+
+const in_a_hot_mold = "shot_size=55 transfer=4.4 coolant_temp=80 cool_time=0"
+
+test "a lean fill's leak is reported by the 30th shot, even with a purge before each"
+    with scenarios {
+  (others, purge) = each(("", "purge 20"), ("", "purge"), (in_a_hot_mold, "purge 20"))
+  with_press(:soaked, "{lean_fill} {others}", () => {
+    expect send("instructor", "valve damage") == "ok\n"
+    for _ in 1..30 { _ = shot_after(purge) }
+    last = shot_after(purge)
+    expect last.starts_with("shot 30 ") and last.contains(" valve=leaking ")
   })
 }
 
-test "a shutdown doesn't wait for an idle client, or for a run" with scenarios {
-  with_press(:cold, () => {
-    _ = send("bob", "heat on\nrun 5\nwait")
-    _ = send("ann", "settings")
-    since = checkpoint()
-    send_sigterm()
-    expect since.exit_codes() == [0]
-    expect checkpoint().at - since.at < 1000
+test "a lean fill after each purge has no short cup, and a sound valve isn't blamed"
+    with scenarios {
+  with_press(:soaked, "{lean_fill} {each("", in_a_hot_mold)}", () => {
+    for _ in 0..30 {
+      line = shot_after("purge 20")
+      expect line.contains(" valve=sound ") and not line.contains("short")
+    }
+  })
+}
+
+// --- Studies ---
+
+// Returns the reply to `study`, without the counts that are 0.
+fn read_study() -> Text {
+  var shown = send("ann", "study")
+  for verdict in ["good"] + Defect.all.map(defect => defect.name) {
+    shown = shown.replace(" {verdict}=0 ", " ")
+  }
+
+  shown
+}
+
+// Runs a study that has this many cycles to its end, and reads it.
+fn finish_study(arguments: Str, cycles: Int) -> Text {
+  expect send("ann", "study {arguments}").ends_with(" queued={cycles}\n")
+  expect shots_from("").size == cycles
+  read_study()
+}
+
+test "a study that is refused changes nothing" with scenarios {
+  with_press(:heating, () => {
+    before = send("ann", "settings")
+    expect send("ann", "study colour 1 2 1").starts_with("error unknown_setting:")
+    expect send("ann", "study cool_time 0 61 5").starts_with("error bad_value:")
+    for rest in ["0 10 0", "5 5 1", "0 25 1", "0 10 5 shots=0"] {
+      expect send("ann", "study cool_time {rest}").starts_with("error usage:")
+    }
+
+    _ = send("ann", "run")
+    expect send("ann", "study cool_time 0 10 5").starts_with("error running:")
+    expect send("ann", "stop\nheat off") == "ok phase=idle shots=0 queued=0\nok\n"
+    expect send("ann", "study cool_time 0 10 5").starts_with("error heaters_off:")
+    expect send("ann", "settings") == before
+    expect send("ann", "status").starts_with("press phase=idle shots=0 queued=0 ")
+    expect send("ann", "study").starts_with("error no_study:")
   })
 }
 
@@ -364,25 +538,6 @@ test "a study holds the settings against every connection until it's stopped" wi
   })
 }
 
-test "a study that is refused changes nothing" with scenarios {
-  with_press(:heating, () => {
-    before = send("ann", "settings")
-    expect send("ann", "study colour 1 2 1").starts_with("error unknown_setting:")
-    expect send("ann", "study cool_time 0 61 5").starts_with("error bad_value:")
-    for rest in ["0 10 0", "5 5 1", "0 25 1", "0 10 5 shots=0"] {
-      expect send("ann", "study cool_time {rest}").starts_with("error usage:")
-    }
-
-    _ = send("ann", "run")
-    expect send("ann", "study cool_time 0 10 5").starts_with("error running:")
-    expect send("ann", "stop\nheat off") == "ok phase=idle shots=0 queued=0\nok\n"
-    expect send("ann", "study cool_time 0 10 5").starts_with("error heaters_off:")
-    expect send("ann", "settings") == before
-    expect send("ann", "status").starts_with("press phase=idle shots=0 queued=0 ")
-    expect send("ann", "study").starts_with("error no_study:")
-  })
-}
-
 test "a study goes on after its technician has left, and its shots are ordinary" with scenarios {
   with_press(:heating, () => {
     _ = send("ann", "study hold_pressure 300 500 100 settle=1 shots=1")
@@ -392,32 +547,6 @@ test "a study goes on after its technician has left, and its shots are ordinary"
     expect shots == send("bob", "history").replace("ok\n", "ok phase=idle shots=6 queued=0\n")
     expect send("bob", "counts").contains("total shots=6 good=36 ")
   })
-}
-
-test "when a study races with a run or another study, exactly one is refused" with scenarios {
-  with_press(:heating, () => {
-    replies = race(["study cool_time 4 6 1", each("run", "study hold_time 2 3 1")])
-    accepted = replies.filter_map(answer => answer.strip_prefix("ok ")?.trim())
-    expect accepted.size == 1 and replies.count(answer => answer.starts_with("error")) == 1
-    expect send("ann", "status").starts_with("press {accepted[0]} ")
-  })
-}
-
-// Returns the reply to `study`, without the counts that are 0.
-fn read_study() -> Text {
-  var shown = send("ann", "study")
-  for verdict in ["good"] + Defect.all.map(defect => defect.name) {
-    shown = shown.replace(" {verdict}=0 ", " ")
-  }
-
-  shown
-}
-
-// Runs a study that has this many cycles to its end, and reads it.
-fn finish_study(arguments: Str, cycles: Int) -> Text {
-  expect send("ann", "study {arguments}").ends_with(" queued={cycles}\n")
-  expect shots_from("").size == cycles
-  read_study()
 }
 
 test "a study scores every value, even by shots that the history has dropped" with scenarios {
@@ -536,6 +665,8 @@ test "a study soaks before each new heat, which costs nothing from its rate" wit
   })
 }
 
+// --- Purges ---
+
 test "a purge is no shot, and leaves the next cycle a whole charge to make" with scenarios {
   with_press(:after_one_shot, () => {
     before = send("ann", "counts\nhistory\nsettings")
@@ -574,35 +705,15 @@ test "a purge clears spoiled melt, if it has enough charges" with scenarios {
   })
 }
 
-test "a purge doesn't clear the valve's alarm" with scenarios {
+test "once the barrel has soaked, a purge before each shot keeps streaks away" with scenarios {
   with_press(:after_one_shot, () => {
-    _ = send_and_wait("ann", "valve damage\nrun 20")
-    expect send("ann", "status").contains(" valve=leaking\n")
-    expect send("ann", "purge 20") == "ok charges=20\n"
-    status = send("ann", "status")
-    expect status.contains(" valve=leaking\n") and status.contains(" shots=21 ")
-  })
-}
-
-test "a purge is refused until a run has ended" with scenarios {
-  with_press(:after_one_shot, () => {
-    _ = send("ann", "run 1000")
-    expect send("ann", "purge").starts_with("error running:")
-    expect send("ann", "purge 0").starts_with("error usage:")
-    _ = send_and_wait("ann", "stop")
-    expect send("ann", "purge") == "ok charges=10\n"
-  })
-}
-
-test "a purge is refused during a study, and leaves its scores afterward" with scenarios {
-  with_press(:after_one_shot, () => {
-    _ = send("ann", "study hold_pressure 300 500 100")
-    expect send("ann", "purge").starts_with("error running:")
-    _ = send_and_wait("ann", "")
-    before = send("ann", "study")
-    expect before.contains(" state=done\n")
-    expect send("ann", "purge") == "ok charges=10\n"
-    expect send("ann", "study") == before
+    _ = send("ann", "set front_temp=300")
+    expect send("ann", "purge").starts_with("error not_soaked:")
+    soak()
+    for number in 2..=4 {
+      line = shot_after("purge")
+      expect line.starts_with("shot {number} ") and cups_of(line) == six("good")
+    }
   })
 }
 
@@ -633,6 +744,61 @@ test "a purge is refused until the barrel has soaked" with scenarios {
   })
 }
 
+test "a purge is refused until a run has ended" with scenarios {
+  with_press(:after_one_shot, () => {
+    _ = send("ann", "run 1000")
+    expect send("ann", "purge").starts_with("error running:")
+    expect send("ann", "purge 0").starts_with("error usage:")
+    _ = send_and_wait("ann", "stop")
+    expect send("ann", "purge") == "ok charges=10\n"
+  })
+}
+
+test "a purge is refused during a study, and leaves its scores afterward" with scenarios {
+  with_press(:after_one_shot, () => {
+    _ = send("ann", "study hold_pressure 300 500 100")
+    expect send("ann", "purge").starts_with("error running:")
+    _ = send_and_wait("ann", "")
+    before = send("ann", "study")
+    expect before.contains(" state=done\n")
+    expect send("ann", "purge") == "ok charges=10\n"
+    expect send("ann", "study") == before
+  })
+}
+
+// --- Several technicians at once ---
+
+test "technicians who act at once lose none of each other's changes or orders" with scenarios {
+  with_press(:soaked, () => {
+    wishes = ["hold_time=3", "cool_time=6", "transfer=18"]
+    _ = race(wishes.map(wish => "set {wish}\nrun"))
+    expect send_and_wait("ann", "").ends_with("ok phase=idle shots=3 queued=0\n")
+
+    listed = send("ann", "settings")
+    expect wishes.all(wish => listed.contains("setting {wish} "))
+  })
+}
+
+test "when a run races with switching the heaters off, exactly one is refused" with scenarios {
+  with_press(:heating, () => {
+    replies = race(["run", "heat off"])
+    expect replies.count(answer => answer.starts_with("ok")) == 1
+    expect replies.count(answer => answer.starts_with("error")) == 1
+
+    status = send("ann", "status")
+    expect status.contains("heat=on") == status.contains("queued=1")
+  })
+}
+
+test "when a study races with a run or another study, exactly one is refused" with scenarios {
+  with_press(:heating, () => {
+    replies = race(["study cool_time 4 6 1", each("run", "study hold_time 2 3 1")])
+    accepted = replies.filter_map(answer => answer.strip_prefix("ok ")?.trim())
+    expect accepted.size == 1 and replies.count(answer => answer.starts_with("error")) == 1
+    expect send("ann", "status").starts_with("press {accepted[0]} ")
+  })
+}
+
 test "a purge that races with a run is done whole before it, or refused" with scenarios {
   with_press(:soaked, () => {
     _ = send("ann", "set cool_time=60")  // The cycle outlasts the race.
@@ -641,153 +807,5 @@ test "a purge that races with a run is done whole before it, or refused" with sc
     expect has_purged or replies[0].starts_with("error running:")
     expect shots_from("").size == 1
     expect send("ann", "status").contains(" revolutions={if has_purged { 29.3 } else { 9.8 }} ")
-  })
-}
-
-test "low back pressure marks a cup after a purge, and `defects` has the cure" with scenarios {
-  with_press(:soaked, "back_pressure=20", () => {
-    expect shot_after("purge")
-      == "shot 1 cycle=13.1 cushion=10.05 valve=sound cups=good,good,good,good,good,flow_mark"
-    expect send("ann", "defects").contains("""
-      cure flow_mark raise=screw_speed risk=unmelt
-      cure flow_mark raise=back_pressure risk=flash
-      cure flow_mark raise=inject_pressure risk=flash
-      """)
-  })
-}
-
-test "more back pressure cures that flow mark, and too much flashes the cups" with scenarios {
-  with_press(:soaked, "back_pressure=20", () => {
-    expect cups_of(shot_after("purge\nset back_pressure=80")) == six("good")
-    expect cups_after_set("back_pressure=250") == six("flash")
-  })
-}
-
-test "a purge uncovers a warp from too much front heat, and `defects` has the cure" with scenarios {
-  with_press(:soaked, "front_temp=300", () => {
-    // These are sent together, since even a short pause would let the mold cool.
-    lines = "run 50\nwait\npurge\nrun\nwait\n"
-    _ = write_bytes_until("ann", lines, 5m, so_far => so_far.bytes().contains("idle shots=51 "))
-    expect send("ann", "shot 50").count(" verdict=streak ") == 6
-    expect send("ann", "shot 51").contains("\ncup 3 verdict=warp ")
-    expect send("ann", "defects").contains("\ncure warp lower=front_temp risk=flow_mark\n")
-  })
-}
-
-// With this transfer position, the runniest melt only just fills the mold.
-const lean_fill = "{runniest} inject_pressure=2000 transfer=19.2"
-
-const in_a_hot_mold = "shot_size=55 transfer=4.4 coolant_temp=80 cool_time=0"
-
-test "a leak is reported by the 30th shot, even with a purge before each" with scenarios {
-  (others, purge) = each(("", "purge 20"), ("", "purge"), (in_a_hot_mold, "purge 20"))
-  with_press(:soaked, "{lean_fill} {others}", () => {
-    expect send("instructor", "valve damage") == "ok\n"
-    for _ in 1..30 { _ = shot_after(purge) }
-    last = shot_after(purge)
-    expect last.starts_with("shot 30 ") and last.contains(" valve=leaking ")
-  })
-}
-
-test "with a sound valve, those steps fill every cup and blame nothing" with scenarios {
-  with_press(:soaked, "{lean_fill} {each("", in_a_hot_mold)}", () => {
-    for _ in 0..30 {
-      line = shot_after("purge 20")
-      expect line.contains(" valve=sound ") and not line.contains("short")
-    }
-  })
-}
-
-test "a leak creeps in on the standard recipe" with scenarios {
-  with_press(:after_one_shot, () => {
-    shots = shots_from("valve damage\nrun 5")
-    expect shots[0].starts_with("shot 2 ") and shots[0].contains(" valve=sound ")
-    expect shots[4].starts_with("shot 6 ") and shots[4].contains(" valve=leaking ")
-  })
-}
-
-test "once the barrel has soaked, a purge before each shot keeps streaks away" with scenarios {
-  with_press(:after_one_shot, () => {
-    _ = send("ann", "set front_temp=300")
-    expect send("ann", "purge").starts_with("error not_soaked:")
-    soak()
-    for number in 2..=4 {
-      line = shot_after("purge")
-      expect line.starts_with("shot {number} ") and cups_of(line) == six("good")
-    }
-  })
-}
-
-test "the first shot of the standard recipe has exact readings" with scenarios {
-  with_press(:after_one_shot, () => {
-    shown = send("ann", "shot")
-    expect shown.contains(
-      "\nreadings fill_time=0.80 peak_pressure=1045 melt_temp=228.7 weight=70.55\n"
-    )
-    expect shown.contains(
-      "\ncup 5 verdict=good filled=100% weight=12.43 peak_pressure=343 eject_temp=47.9\n"
-    )
-  })
-}
-
-// Settings on either side of an edge of a window, and the cups that the second gives.
-const edges: List<(Text, Text, Text)> = [
-  ("inject_pressure=1600", "inject_pressure=1650", "good,flash,good,good,good,good"),
-  ("coolant_temp=11", "coolant_temp=10", "good,good,good,good,good,flow_mark"),
-  ("cool_time=17", "cool_time=18", "good,crack,good,good,crack,good"),
-  ("shot_size=88 transfer=35", "shot_size=90 transfer=37", "sink,sink,good,sink,good,sink"),
-  ("back_pressure=120", "back_pressure=150", "good,flash,good,good,good,good"),
-  ("screw_speed=60", "screw_speed=55", "good,good,good,good,good,flow_mark"),
-  ("rear_temp=194", "rear_temp=192", six("unmelt")),
-]
-
-test "cups are good just inside a setting's window, and spoiled just outside it" with scenarios {
-  (inside, outside, spoiled) = each(edges)
-  (written, cups) = each((inside, six("good")), (outside, spoiled))
-  with_press(:heating, written, () => { expect cups_of(shots_from("run 20")[19]) == cups })
-}
-
-test "damaging a damaged valve doesn't start its wear again" with scenarios {
-  with_press(:heating, () => {
-    _ = send_and_wait("ann", "valve damage\nrun 3")
-    _ = send_and_wait("ann", "valve damage\nrun 2")
-    diagnoses =
-      send("ann", "history").words().filter_map(word => word.strip_prefix("valve=")).join(" ")
-    expect diagnoses == "sound sound suspect suspect leaking"
-  })
-}
-
-test "a client that stalls partway through a line is dropped after a minute" with scenarios {
-  with_press(:cold, () => {
-    _ = send("ann", "")  // This takes the greeting.
-    early = write_bytes("ann", "stat", 59s)
-    expect early.bytes().is_empty() and not early.is_closed()
-    late = write_bytes("ann", "", 2s)
-    expect late.bytes().is_empty() and late.is_closed()
-  })
-}
-
-test "`wait` on an idle press ends at once, and orders add up until a stop" with scenarios {
-  with_press(:cold, () => {
-    expect send("ann", "wait") == "ok phase=idle shots=0 queued=0\n"
-    _ = send("ann", "heat on\nrun 1000000")
-    expect send("ann", "run 1000000") == "ok phase=soaking shots=0 queued=2000000\n"
-    expect send("ann", "stop") == "ok phase=idle shots=0 queued=0\n"
-    expect send("ann", "quit") == "ok bye\n"
-  })
-}
-
-test "a bad option exits with 2, and a port that's in use with 1" with scenarios {
-  with_press(:cold, () => {
-    for options in [
-      "--listen 127.0.0.1:8091 --speed 0",
-      "--listen 127.0.0.1:8091 --speed 1001",
-      "",
-    ] {
-      expect scenarios.run_command(options).exit_code == 2
-    }
-
-    expect scenarios.run_command("--listen 127.0.0.1:8090").exit_code == 1
-    expect send("ann", "heat on") == "ok\n"
   })
 }
