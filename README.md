@@ -1,63 +1,76 @@
 # Cup Molding Machine
 
-A simulated injection molding press, operated over TCP. It makes six polypropylene cups at a time in six unequal cavities, and each adjustment that cures one defect invites another. Every cycle charges, fills, packs, cools and ejects, and leaves its heat in the mold for the next.
+This is a simulated injection molding press, which makes plastic cups six at a time. Process technicians at a tableware factory practice on it over TCP, and learn that each adjustment that cures one defect invites another. An instructor can also damage its valve, so that they learn to recognize a leak.
+
+## How the press works
+
+Plastic pellets melt in a *barrel*, which has three heated zones. A *screw* turns inside it to gather a *charge*, which is the melt for one round of cups. The screw then pushes the charge into a mold with six unequal *cavities*, where the cups are packed, cooled and ejected. That whole sequence is a *cycle*, and the six cups that it makes are a *shot*. Each cycle leaves its heat in the mold for the next.
+
+Solid plastic would snap the screw, so it won't turn until the barrel has *soaked*. That means that the heaters have held every zone within 10 °C of its setting for five unbroken minutes. A cold press needs about 11 of its minutes to heat and soak.
+
+## Running it
 
     stet build
     tmp/main --listen 127.0.0.1:9000 --speed 60
 
-`--speed` is how many seconds pass on the press in each real one, from 1 to 1000, and 10 if you leave it out. A cold press needs about 11 of its minutes to heat and soak. Everyone who connects operates the same press, with no sign-in, and nothing is saved.
+`--speed` is how many seconds pass on the press in each real one. It goes from 1 to 1000, and is 10 if you leave it out. Everyone who connects operates the same press, with no sign-in, and nothing is saved. The program exits with code 2 for a bad or missing option, and with 1 if it can't listen.
 
-Connect with any line client, such as `nc 127.0.0.1 9000`. Here, `>` marks what you type. Too little clamp lets cavity 2 flash, and too much crushes the vent of cavity 4:
+## Spoiling a cup, and curing it
+
+Connect with any line client, such as `nc`. Here a technician clamps the mold too lightly, makes three shots, looks up the cure and tries it. Run this in another terminal, on a press that you have just started. It takes about 12 seconds.
+
+    nc 127.0.0.1 9000 <<END
+    set clamp_force=1200
+    heat on
+    run 3
+    wait
+    defects
+    set clamp_force=1500
+    run
+    wait
+    quit
+    END
+
+The press answers as follows, where `...` stands for the rest of the list of defects:
 
     ok cup molding press, `help` lists the commands
-    > heat on
-    ok
-    > set clamp_force=1200
     ok effective=now
-    > run 2
-    ok phase=soaking shots=0 queued=2
-    > wait
+    ok
+    ok phase=soaking shots=0 queued=3
     shot 1 cycle=13.7 cushion=10.04 valve=sound cups=good,flash,good,good,good,good
     shot 2 cycle=13.2 cushion=10.01 valve=sound cups=good,flash,good,good,good,good
-    ok phase=idle shots=2 queued=0
-    > set clamp_force=2400 front_temp=250
-    ok effective=now
-    > run
-    ok phase=soaking shots=2 queued=1
-    > wait
-    shot 3 cycle=13.2 cushion=10.03 valve=sound cups=good,good,good,burn,good,good
+    shot 3 cycle=13.2 cushion=9.99 valve=sound cups=good,flash,good,good,good,good
     ok phase=idle shots=3 queued=0
+    ...
+    defect flash     raise=clamp_force risk=burn        melt squeezed out between the halves of the mold
+    cure flash lower=shot_size risk=short
+    ...
+    ok
+    ok effective=now
+    ok phase=starting shots=3 queued=1
+    shot 4 cycle=13.2 cushion=9.98 valve=sound cups=good,good,good,good,good,good
+    ok phase=idle shots=4 queued=0
+    ok bye
 
-Then try `plot`, or `valve damage`, `run 50` and `wait`, and watch the *cushion*, which is the reserve of melt that is left in front of the screw. A leak is reported only once it costs over 1 mm of cushion three shots running, so **a shot that barely starts to fill the mold can hide a leak.** With `shot_size=50 transfer=45 hold_time=0`, even a worn-out valve stays `sound`.
+The second cup of each shot has `flash`. That defect's line gives its usual cure, which is to raise the clamp force, and its other cures follow. With more clamp force, shot 4 has six good cups. The `risk` is the defect that a cure brings on if you take it too far, so `clamp_force=2500` would burn a cup.
 
-If cups are spoiled, ask `defects`. Each defect's line has its usual cure, and its other cures follow. The `risk` is the defect that a cure brings on if you take it too far:
+When you type commands by hand, a shot may come out before you have sent `wait`. You can still see it with `history` or `shot`, and `plot` draws its pressures.
 
-    defect streak    lower=front_temp risk=flow_mark    the melt was spoiled by too much heat for too long
-    cure streak lower=rear_temp risk=unmelt
-    cure streak lower=middle_temp risk=unmelt
+## Recognizing a leak
+
+The *cushion* is the reserve of melt that is left in front of the screw after a shot. A leaking valve lets melt slip back, and so shrinks it. Send `valve damage`, `run 50` and `wait`, and watch the diagnosis go from `sound` to `suspect` and then `leaking`.
+
+A leak is reported only once it costs over 1 mm of cushion three shots running, so **a shot that barely starts to fill the mold can hide a leak.** With `shot_size=50 transfer=45 hold_time=0`, even a worn-out valve stays `sound`.
 
 ## Purging spoiled melt
 
-Overheated melt stays in the barrel after you've put the heat right, and streaks the next shots. Purge it, and you lose no more cups. **Let the barrel soak at the new heat first,** until `status` has `soak_left=0.0`, since the screw won't turn before that. Here, shot 2 was made at `front_temp=300`:
-
-    > set front_temp=235
-    ok effective=now
-    > purge
-    error not_soaked: the screw won't turn until the barrel has soaked, so see soak_left in `status`
-    ...
-    > purge
-    ok charges=10
-    > run
-    ok phase=starting shots=2 queued=1
-    > wait
-    shot 3 cycle=13.7 cushion=10.04 valve=sound cups=good,good,good,good,good,good
-    ok phase=idle shots=3 queued=0
+Overheated melt stays in the barrel after you've put the heat right, and streaks the next shots. `purge` flushes it out with fresh charges, so that you lose no more cups. **Let the barrel soak at the new heat first,** until `status` has `soak_left=0.0`, since a purge doesn't wait for that and is refused.
 
 Each charge replaces only part of the melt, so purge again if the cups are still streaked. A purge takes no time and isn't a shot. It leaves the screw empty, so the next cycle has a whole charge to make.
 
 ## Finding a setting's window
 
-Every setting has a *window*, with one defect below it and another above. A study finds it for you, and then puts the setting back. This one starts on a new press, just after `heat on`:
+Every setting has a *window*, with one defect below it and another above. A study finds it for you, and then puts the setting back. This one starts on a new press, just after `heat on`, and `>` marks what you type:
 
     > study hold_pressure 200 600 100
     ok phase=soaking shots=0 queued=75
@@ -109,34 +122,28 @@ A command is one line. Its reply is any number of lines of data, and then a line
 
 The proofs are about the press's state and the commands that reach it. They stop short of the physics and of what the replies show, and they don't show that a call never panics.
 
-- A cycle's settings don't change while it runs. A change that is waiting has no effect on the cycle, and every one is in force before the next starts.
-- A cycle's shot is worked out from those settings and from the press's own melt, mold and valve, and that shot is the one that's added to the history. Numbering it and finding it again are only tested.
-- The screw turns only in a cycle or a purge, and only when every zone of the barrel has been heated to within 10 °C of its setting for five unbroken minutes on the press's clock. Every zone is then above the plastic's melting point. An ordered cycle starts as soon as `soak_left` reaches 0.
-- Each cycle that ends adds each of its six cups to one count, that of its own cavity and verdict, and nothing else changes the counts. So each cavity's counts add up to the number of shots.
-- A cup is good exactly when no defect was found in it. Otherwise its verdict is the first that was found, in the order of the table of defects.
-- A valve that nobody has damaged is always diagnosed as `sound`, whatever the settings. That's because the cushion is worked out as the charge less what went into the cups or past the valve.
-- Three shots in a row whose cushion is found to be over 1 mm short raise the `leaking` alarm, and only a new valve clears it. Measuring how short it is, from the cups' weight, is only tested.
-- No setting is ever outside its range.
-- A `set` is accepted only if every one of its words is, and a line that can't be read as a command never reaches the press. A refused `set`, `run`, `study`, `purge`, `heat off` or `valve replace` leaves the press as it was.
-- A purge changes nothing but the screw and its melt. So it makes no cups, and leaves the counts, the history, the latest study, the settings, the clock, the mold and the valve as they were. It's accepted exactly when the press is idle and `soak_left` is 0, and it leaves the screw empty.
-- Every shot of a study is made with the value that the study has reached, and with your other settings. Each cup of a scored shot is added once to that value's counts, and nothing else changes them. Each value gets all of its scored shots before the next, and a study is `done` exactly when the last value has. That a value first gets its settling shots is only tested.
-- However a study ends, the settings in force are then those that it found. It never outlasts its cycles, and `set` and `run` are refused until it ends.
-- A study's values start at FROM, are STEP apart, and go as far as they can without passing TO. If FROM and TO are in the setting's range, the values are accepted exactly when STEP is above 0 and there are 2 to 25 of them.
-- The window is the longest unbroken run of values that pass, and `below` and `above` each name the commonest defect at one value. In both, a tie goes to the first. The rest is only tested: adding up the six cavities' rejects, deciding which values pass, putting them in rising order, and picking the value on each side.
+- **Settings.** No setting is ever outside its range. A cycle's shot is worked out from the settings that it started with, and from the press's own melt, mold and valve. A change made meanwhile has no effect on that cycle, and is in force before the next.
+- **The soak.** The screw turns only in a cycle or a purge, and only once the barrel has soaked. An ordered cycle starts as soon as it has.
+- **Counts.** Each cup is counted exactly once, for its own cavity. It's good if no defect was found in it, and otherwise counts under the first that was found, in the order of `defects`.
+- **The valve.** A valve that nobody has damaged is always `sound`. Three shots in a row whose cushion is found to be over 1 mm short raise the alarm, and only a new valve clears it.
+- **Refusals.** A line that can't be read never reaches the press, and one bad word refuses a whole `set`. A command that the press refuses leaves it as it was.
+- **Purges.** A purge is accepted exactly when the press is idle and soaked. It empties the screw, and changes nothing but the screw and its melt.
+- **Studies.** A study's values go from FROM toward TO, a STEP apart. Each value is scored only by shots made with it and your other settings, and each of their cups counts once. However a study ends, it leaves the settings as it found them.
+- **Windows.** Given which values pass, the window is their longest unbroken run. Given one value's rejects, the defect that's named is the commonest.
 
 ## What's only tested
 
-- The physics, and so which defects are found: each setting has its effect, the cups never get more melt than the charge held, pressures stay within their limits, and heat carries over. The model is made for teaching, and isn't calibrated against a real press.
-- That no adjustment is free. The tests start from the standard recipe, and from each recipe that one wrong setting spoils, in tenths of its range. From those, no setting at either end of its range gives six good cups in the 20th shot, and a cure that `defects` names brings the risk that it warns of, if it works at all. An adjustment can still be free where another setting caps or offsets it, and NOTES.md has an example.
-- That when one wrong setting spoils cups, `defects` lists putting it back as a cure for each main defect. The tests look at the first 60 shots, with and without purges, with the setting at each tenth of its range and at some values between.
-- That every cure in `defects` turns some recipe that has its defect into six good cups, and brings on its risk at the end of the setting's range.
-- That a leak does shorten the cushion by enough to raise the alarm, within 30 shots on settings that fill the mold with a sound valve, with or without purges. The tests cut the fill back until the mold only just fills, on the hottest settings and on generated ones. On a shot that barely starts to fill it, it may never do so.
-- That a curve covers the whole of filling and packing and has every peak that `shot` reports, and that `plot` draws even the briefest spike.
-- The reply to `study`, including each step's rate and diagnosis. It's compared with a plain model that works from the shots themselves, in generated studies with stops and refused commands. That a study which nobody stops ends as `done` is only tested, too.
-- That a purge makes the charges that you asked for, each with as many revolutions and as much fresh melt as a cycle's, and that enough of them clear the streaks.
-- That the barrel reaches its temperature, that `soak_left` then counts down to 0, that a cycle finishes, and that the press's clock keeps pace with the real one.
-- The protocol: what each word of a command means, that a valid `set` is accepted, the replies, and several technicians at once.
+- **The physics** is tested, and so is which defects it gives. The model is made for teaching, and isn't calibrated against a real press.
+- **No adjustment is free.** The tests start from the standard recipe, and from those that one wrong setting spoils, in tenths of its range. An adjustment can still be free where another setting caps or offsets it, and NOTES.md has an example.
+- **The list of cures** has putting back any one wrong setting, for the values tried, over 60 shots with and without purges. Each listed cure works on some recipe, and brings on its risk at the end of its range.
+- **A leak** is measured from the cups' weight, and raises the alarm within 30 shots on settings that fill the mold. The tests include fills that only just do, with and without purges.
+- **A study** gives each value its settling shots, and ends as `done` if nobody stops it. Its reply is compared with a plain model, which checks its totals and rates, which values pass, their order, and the values on each side of the window.
+- **A purge** makes the charges that you asked for, each like a cycle's, and enough of them clear the streaks.
+- **Time passes** as it should: the barrel heats, the soak counts down, a cycle finishes, and the press's clock keeps pace with the real one.
+- **The protocol** is tested for what each command means and what it replies, and with several technicians at once. That includes accepting a valid `set`, numbering a shot and finding it again, and showing every peak in its curve and plot.
 
 ## The code
 
-In src/, `talk`, `command` and `reply` are the protocol, and `floor` shares the press and keeps its time. `press` has the cycle and its rules. `barrel`, `screw`, `valve` and `mold` are its parts, `molding` and `part` work out a shot, `inspection` judges the cups, `cures` lists what cures their defects, and `tally` counts them. `plan` has a study's values, `study` scores them, and `window` finds the window.
+The code is in src/, and each module's tests are beside it. `stet prove` checks the proofs, and `stet test --scripts` runs the tests. NOTES.md has the rules that must always hold.
+
+`talk`, `command` and `reply` are the protocol, and `floor` shares the press and keeps its time. `press` has the cycle and its rules. `barrel`, `screw`, `valve` and `mold` are its parts, `molding` and `part` work out a shot, `inspection` judges the cups, `cures` lists what cures their defects, and `tally` counts them. `plan` has a study's values, `study` scores them, and `window` finds the window.

@@ -343,6 +343,25 @@ test "cups are good just inside a setting's window, and spoiled just outside it"
   with_press(:heating, written, () => { expect cups_of(shots_from("run 20")[19]) == cups })
 }
 
+test "README.md's technician spoils a cup, finds the cure and gets six good cups" with scenarios {
+  with_press(:cold, () => {
+    expect send_and_wait("ann", "set clamp_force=1200\nheat on\nrun 3") == """
+      ok effective=now
+      ok
+      ok phase=soaking shots=0 queued=3
+      shot 1 cycle=13.7 cushion=10.04 valve=sound cups=good,flash,good,good,good,good
+      shot 2 cycle=13.2 cushion=10.01 valve=sound cups=good,flash,good,good,good,good
+      shot 3 cycle=13.2 cushion=9.99 valve=sound cups=good,flash,good,good,good,good
+      ok phase=idle shots=3 queued=0
+
+      """
+
+    expect send("ann", "defects").contains("\ndefect flash     raise=clamp_force risk=burn ")
+    expect shots_from("set clamp_force=1500\nrun")
+      == ["shot 4 cycle=13.2 cushion=9.98 valve=sound cups={six("good")}"]
+  })
+}
+
 test "a technician who follows a cure gets good cups, and then its risk" with scenarios {
   with_press(:soaked, () => {
     (line, setting, faulty, spoiled, cured, overdone, risk) = each(
